@@ -1,0 +1,16 @@
+# Notes
+
+## Open questions
+SPEC.md is silent on these, so each has a decision that the owner may want to change.
+- **How long is the window?** Five business days, as in the US ACH rules, unless the caller gives another length. One length applies to a whole batch.
+- **Does the bank need a particular file format?** None is named, so the inputs are CSV and the batch is JSON. It isn't a NACHA file.
+- **Are trace numbers ever reused?** They're taken to be unique for good. If a new original has the trace number of one that an earlier batch reversed, that reversal counts against it. This can reject a fair request, but can't reverse too much.
+- **Do requests have ids?** Each one has to. Otherwise a partial reversal that was submitted twice would look like two fair requests.
+
+## Rules that must always hold
+1. Each reversal pairs with exactly one original. A request that matches none, or several, is rejected.
+2. A reversal goes to the same account as its original, in the opposite direction.
+3. No more is reversed than the original's amount, counting every batch, and no request is carried out twice.
+4. Nothing is reversed outside its window, which counts business days and skips weekends and holidays.
+5. A batch's control totals equal the sums of its records.
+6. No request is lost: it's in the batch, or it's in the report with a true reason.
