@@ -1,5 +1,23 @@
 // Values that several modules' tests use.
 import time { Date }
+import ./entries { Amount, Direction, Original, Trace }
 
 // In January 2027, the Mondays are the 4th, 11th, 18th and 25th.
 pub fn january(day: Int) -> Date { Date.of(2027, 1, day) else panic("January has that day") }
+
+pub fn original(
+  trace: Trace,
+  amount: Amount,
+  direction: Direction = :debit,
+  day: Int = 5,
+) -> Original {
+  Original {
+    trace,
+    date: january(day),
+    direction,
+    routing: "011000015",
+    account: "00{trace}",
+    name: "Ann Lee",
+    amount,
+  }
+}

@@ -1,0 +1,54 @@
+// Finds the one original that a trace number refers to.
+import ./entries { Original, Trace }
+
+pub type Match = missing | one(Original) | several
+
+// Where a trace number occurs among the originals.
+type Place = at(Size) | repeated
+
+pub type Originals { pub readonly all: List<Original>, places: Map<Text, Place> }
+  claim every trace: Text { is_place(@places.get(trace), @all, trace) }
+
+pub spec fn occurrences(originals: [Original], trace: Str) -> Int {
+  originals.count(original => original.trace == trace)
+}
+
+spec fn is_place(place: Place?, originals: [Original], trace: Str) -> Bool {
+  match place {
+    none => occurrences(originals, trace) == 0
+    some(:at(index)) => occurrences(originals, trace) == 1
+      and index < originals.size
+      and originals[index].trace == trace
+    some(:repeated) => occurrences(originals, trace) > 1
+  }
+}
+
+pub fn Originals.new(take all: List<Original>) -> Originals {
+  claim result.all == old all
+
+  var places = Map<Text, Place>()
+  for index, original in all {
+    invariant every trace: Text { is_place(places.get(trace), all[..index], trace) }
+
+    places[original.trace] = if places.has(original.trace) { :repeated } else { :at(index) }
+  }
+
+  Originals { all, places }
+}
+
+pub fn Originals.find(self, trace: Trace) -> Match {
+  claim (result is :missing) == (occurrences(@all, trace) == 0)
+  claim (result is :several) == (occurrences(@all, trace) > 1)
+  claim if result is :one(found) { @all.has(found) and found.trace == trace }
+  claim if result is :one(found) {
+    every original in @all {
+      if original.trace == trace { original == found }
+    }
+  }
+
+  match @places.get(trace) {
+    none => :missing
+    some(:at(index)) => :one(@all[index])
+    some(:repeated) => :several
+  }
+}
