@@ -1,0 +1,128 @@
+// Decides whether one request may be carried out.
+import ./calendar { Window }
+import ./entries { Amount, Original, Request, Reversal }
+import ./ledger { Ledger, reversed }
+import ./pairing { Originals, occurrences }
+
+// If several reasons apply, the first of them is given.
+pub table Reason        | explanation: Str {
+  repeated_request      | "a request with this id has already been carried out"
+  no_original           | "no original has this trace number"
+  several_originals     | "several originals have this trace number"
+  future_original       | "the original is dated after the batch"
+  window_closed         | "the time to reverse the original has passed"
+  amount_not_positive   | "the amount is zero or negative"
+  larger_than_original  | "the amount is larger than the original"
+  fully_reversed        | "the original is already fully reversed"
+  larger_than_remainder | "the amount is larger than what's left of the original"
+}
+
+pub type Verdict = accepted(Reversal) | rejected(Reason)
+
+pub spec fn cents_asked(request: Request, original: Original) -> Int {
+  if request.amount is some(amount) { amount.units } else { original.amount.units }
+}
+
+// The record does what the request asks, to the only original that it could mean, and in time.
+pub spec fn carries_out(
+  record: Reversal,
+  request: Request,
+  originals: [Original],
+  window: Window,
+) -> Bool {
+  record.request == request.id
+    and record.trace == request.trace
+    and occurrences(originals, record.trace) == 1
+    and record.original_date.day_number() <= window.batch_date.day_number()
+    and age(record.original_date.day_number(), window) <= window.length
+    and every original in originals {
+      if original.trace == record.trace {
+        record.mirrors(original) and record.amount.units == cents_asked(request, original)
+      }
+    }
+}
+
+spec fn age(day: Int, window: Window) -> Int {
+  window.calendar.business_days(day, window.batch_date.day_number())
+}
+
+// What the reason says is true of the request. `is_repeat` is whether its id has been used, and
+// `cents_reversed` is how much has been reversed against its trace number.
+pub spec fn Reason.applies(
+  self,
+  request: Request,
+  originals: [Original],
+  window: Window,
+  is_repeat: Bool,
+  cents_reversed: Int,
+) -> Bool {
+  match self {
+    :repeated_request => is_repeat
+    :no_original => occurrences(originals, request.trace) == 0
+    :several_originals => occurrences(originals, request.trace) > 1
+    else => any original in originals {
+      original.trace == request.trace
+        and @applies_to(original, cents_asked(request, original), window, cents_reversed)
+    }
+  }
+}
+
+spec fn Reason.applies_to(
+  self,
+  original: Original,
+  asked: Int,
+  window: Window,
+  cents_reversed: Int,
+) -> Bool {
+  match self {
+    :future_original => original.date.day_number() > window.batch_date.day_number()
+    :window_closed => age(original.date.day_number(), window) > window.length
+    :amount_not_positive => asked <= 0
+    :larger_than_original => asked > original.amount.units
+    :fully_reversed => cents_reversed >= original.amount.units
+    :larger_than_remainder => cents_reversed + asked > original.amount.units
+    :repeated_request | :no_original | :several_originals => false
+  }
+}
+
+pub fn review(request: Request, originals: Originals, window: Window, ledger: Ledger) -> Verdict {
+  spec is_repeat = ledger.reversals.has(request.id)
+  spec so_far = reversed(ledger.reversals, request.trace)
+
+  claim if result is :accepted(record) {
+    not is_repeat and carries_out(record, request, originals.all, window)
+  }
+
+  claim if result is :accepted(record) {
+    every original in originals.all {
+      if original.trace == record.trace { so_far + record.amount.units <= original.amount.units }
+    }
+  }
+
+  claim if result is :rejected(reason) {
+    reason.applies(request, originals.all, window, is_repeat, so_far)
+  }
+
+  if ledger.has(request.id) { return :rejected(:repeated_request) }
+
+  found = match originals.find(request.trace) {
+    :missing => return :rejected(:no_original)
+    :several => return :rejected(:several_originals)
+    :one(only) => only
+  }
+
+  match window.timing(found.date) {
+    :too_early => return :rejected(:future_original)
+    :too_late => return :rejected(:window_closed)
+    :in_time => {}
+  }
+
+  amount = Amount.of(request.amount else found.amount) else return :rejected(:amount_not_positive)
+  if amount > found.amount { return :rejected(:larger_than_original) }
+
+  cents_left = i128(found.amount.units) - ledger.cents_reversed(found.trace)
+  if cents_left <= 0 { return :rejected(:fully_reversed) }
+  if amount.units > cents_left { return :rejected(:larger_than_remainder) }
+
+  :accepted(found.reversal(request.id, amount))
+}
