@@ -1,0 +1,168 @@
+// Builds a batch from a list of requests. This is where a user of the library starts.
+import ./batch { Batch, cents }
+import ./calendar { Window }
+import ./entries { Direction, Original, Request, Reversal }
+import ./ledger { Ledger, reversed, reversed_by }
+import ./pairing { Originals }
+import ./review { Reason, carries_out }
+
+pub data Rejection { request: Request, reason: Reason }
+pub data Outcome { batch: Batch, rejections: List<Rejection> }
+
+// Takes the requests in order, so of two that don't both fit, the first is carried out. `earlier`
+// has to hold every earlier batch for these originals.
+pub fn build(
+  originals: Originals,
+  requests: [Request],
+  window: Window,
+  earlier: Ledger,
+) -> Outcome {
+  // It only fails if the amounts are so large that a control total could overflow.
+  claim if are_ordinary(originals.all, requests.size) { succeeds }
+  claim if succeeds { result.batch.date == window.batch_date }
+
+  // Each record was asked for, and mirrors exactly one original that's in its window.
+  claim if succeeds {
+    are_asked_for(result.batch.records, requests, originals.all, window)
+  }
+
+  // Nobody gives back more than they were paid, or gets back more than they paid.
+  claim if succeeds {
+    are_within_amounts(result.batch.records, originals.all, earlier)
+  }
+
+  // No request is carried out twice.
+  claim if succeeds { are_new(result.batch.records, earlier) }
+
+  // No request is lost, and none is rejected without cause.
+  claim if succeeds {
+    result.batch.records.size + result.rejections.size == requests.size
+  }
+
+  claim if succeeds {
+    are_answered(requests, result.batch.records, result.rejections, originals.all, window)
+  }
+
+  claim if succeeds {
+    every rejection in result.rejections { requests.has(rejection.request) }
+  }
+
+  claim if succeeds {
+    are_justified(result.rejections, result.batch.records, originals.all, window, earlier)
+  }
+
+  var so_far = copy earlier, records = List<Reversal>(), rejections = List<Rejection>()
+  for done, request in requests {
+    invariant adds_up(so_far, earlier, records)
+    invariant are_asked_for(records, requests, originals.all, window)
+    invariant are_within_amounts(records, originals.all, earlier)
+    invariant are_new(records, earlier)
+    invariant if are_ordinary(originals.all, requests.size) {
+      every record in records { record.amount.units <= ordinary_cents }
+    }
+
+    invariant records.size + rejections.size == done
+    invariant are_answered(requests[..done], records, rejections, originals.all, window)
+    invariant are_justified(rejections, records, originals.all, window, earlier)
+
+    match review.review(request, originals, window, so_far) {
+      :accepted(record) => {
+        so_far.add(record)
+        records.push(record)
+      }
+      :rejected(reason) => rejections.push(Rejection { request, reason })
+    }
+  }
+
+  proof totals_fit(records)
+  Outcome { batch: Batch.new(window.batch_date, records), rejections }
+}
+
+// These aren't limits. They're sizes at which no control total can overflow.
+const ordinary_cents = 1_000_000_000_000
+const ordinary_count = 9_000_000
+
+spec fn are_ordinary(originals: [Original], request_count: Int) -> Bool {
+  request_count <= ordinary_count
+    and every original in originals { original.amount.units <= ordinary_cents }
+}
+
+proof fn totals_fit(records: [Reversal]) {
+  claim if every record in records { record.amount.units <= ordinary_cents } {
+    every direction: Direction { cents(records, direction) <= ordinary_cents * records.size }
+  }
+}
+
+spec fn are_asked_for(
+  records: [Reversal],
+  requests: [Request],
+  originals: [Original],
+  window: Window,
+) -> Bool {
+  every record in records {
+    any request in requests { carries_out(record, request, originals, window) }
+  }
+}
+
+// An original that earlier batches have already taken too much from gets no more records.
+spec fn are_within_amounts(records: [Reversal], originals: [Original], earlier: Ledger) -> Bool {
+  every original in originals {
+    reversed_by(records, original.trace) == 0
+      or total_reversed(original.trace, earlier, records) <= original.amount.units
+  }
+}
+
+spec fn are_new(records: [Reversal], earlier: Ledger) -> Bool {
+  every index, record in records {
+    not earlier.reversals.has(record.request)
+      and every before in 0..index { records[before].request != record.request }
+  }
+}
+
+spec fn are_answered(
+  requests: [Request],
+  records: [Reversal],
+  rejections: [Rejection],
+  originals: [Original],
+  window: Window,
+) -> Bool {
+  every request in requests {
+    (any record in records { carries_out(record, request, originals, window) })
+      or (any rejection in rejections { rejection.request == request })
+  }
+}
+
+// Each reason is true once the batch is finished, so no rejected request could be added to it.
+spec fn are_justified(
+  rejections: [Rejection],
+  records: [Reversal],
+  originals: [Original],
+  window: Window,
+  earlier: Ledger,
+) -> Bool {
+  every rejection in rejections {
+    rejection.reason.applies(
+      rejection.request,
+      originals,
+      window,
+      is_used(rejection.request.id, earlier, records),
+      total_reversed(rejection.request.trace, earlier, records),
+    )
+  }
+}
+
+// The ledger `so_far` holds the earlier batches and these records.
+spec fn adds_up(so_far: Ledger, earlier: Ledger, records: [Reversal]) -> Bool {
+  (every id: Text { so_far.reversals.has(id) == is_used(id, earlier, records) })
+    and every trace: Text {
+      reversed(so_far.reversals, trace) == total_reversed(trace, earlier, records)
+    }
+}
+
+spec fn total_reversed(trace: Str, earlier: Ledger, records: [Reversal]) -> Int {
+  reversed(earlier.reversals, trace) + reversed_by(records, trace)
+}
+
+spec fn is_used(id: Str, earlier: Ledger, records: [Reversal]) -> Bool {
+  earlier.reversals.has(id) or any record in records { record.request == id }
+}
