@@ -1,4 +1,5 @@
 // Original entries, the requests to reverse them, and the reversals that result.
+import csv { Csv }
 import time { Date }
 
 pub type Money = Decimal(2)
@@ -21,8 +22,12 @@ pub data Original {
   amount: Amount,
 }
 
+pub Original is Csv
+
 // A request with no amount is for the original's whole amount.
 pub data Request { id: RequestId, trace: Trace, amount: Money? = none }
+
+pub Request is Csv
 
 pub data Reversal {
   request: RequestId,

@@ -1,0 +1,57 @@
+// Reads the three input files, and writes the report of rejected requests. They're all CSV.
+import csv { Csv }
+import time { Date }
+import ./builder { Rejection }
+import ./calendar { Calendar }
+import ./entries { Original, Request }
+import ./pairing { Originals }
+
+// A row that can't be read fails the whole file. Skipping an original could make its twin look like
+// the only match.
+fn read_rows<T: Csv + Owned>(text: Str) -> List<T> {
+  csv.decode<T>(text, ',', csv.RecordOptions { trim_cells: true })
+}
+
+pub fn read_originals(text: Str) -> Originals { Originals.new(read_rows<Original>(text)) }
+
+pub fn read_requests(text: Str) -> List<Request> { read_rows<Request>(text) }
+
+type DayKind = business | holiday
+data CalendarRow { date: Date, kind: DayKind }
+
+CalendarRow is Csv
+
+pub data ConflictingDay { date: Date }
+
+ConflictingDay is Shown {
+  fn text(self) -> LogLine {
+    "{@date} is listed as a business day, but it's a holiday or at a weekend"
+  }
+}
+
+// A weekday that isn't listed is a business day, so the file may list just the holidays.
+pub fn read_calendar(text: Str) -> Calendar {
+  rows = read_rows<CalendarRow>(text)
+  days = Calendar.new(rows.filter(row => row.kind is :holiday).map(row => row.date))
+  for row in rows {
+    if row.kind is :business and not days.is_business_day(row.date) {
+      fail ConflictingDay { date: row.date }
+    }
+  }
+
+  days
+}
+
+// The report is for a spreadsheet, which mustn't round a trace number or run a cell as a formula.
+pub fn report(rejections: [Rejection]) -> Text {
+  var sheet = csv.Writer.for_people(',', [:words, :words])
+  sheet.write_row(["id", "trace", "amount", "reason", "explanation"])
+  for rejection in rejections {
+    request = rejection.request
+    amount = request.amount?.text() else ""
+    reason = rejection.reason
+    sheet.write_row([request.id, request.trace, amount, reason.name, reason.explanation])
+  }
+
+  "\u{feff}{sheet.take_text()}"  // Excel needs this mark to read the file as UTF-8.
+}

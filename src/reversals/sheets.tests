@@ -1,0 +1,68 @@
+import ./samples { january, original }
+
+const originals_header = "trace,date,direction,routing,account,name,amount"
+
+// Returns the message that reading fails with.
+fn complaint<E: Shown>(read: fn() fails E) -> Text {
+  read() catch e { return "{e}" }
+  "no complaint"
+}
+
+test "columns are found by name, and spaces and other columns are ignored" {
+  text = "\u{feff}amount,memo,name,account,routing,direction,date,trace\r\n"
+    + "12.5,rent, Ann Lee ,0007,011000015,credit,2027-01-05, 07\r\n"
+  expect read_originals(text).all == [original("07", 12.50, :credit)]
+}
+
+test "a bad original fails the file, which is told by its line and column" {
+  (row, column) = each(
+    (",2027-01-05,debit,1,2,Ann,5", "trace"),
+    ("7,2027-02-30,debit,1,2,Ann,5", "date"),
+    ("7,2027-01-05,refund,1,2,Ann,5", "direction"),
+    ("7,2027-01-05,debit,1, ,Ann,5", "account"),
+    ("7,2027-01-05,debit,1,2,Ann,0", "amount"),
+    ("7,2027-01-05,debit,1,2,Ann,-5", "amount"),
+    ("7,2027-01-05,debit,1,2,Ann,", "amount"),
+  )
+  message = complaint(() => { _ = read_originals("{originals_header}\n{row}\n") })
+  expect message.contains("line 2") and message.contains(column)
+}
+
+test "a request's amount may be blank, and the review judges its sign" {
+  expect read_requests("id,trace,amount\na,1,\nb,2,-3\n")
+    == [Request { id: "a", trace: "1" }, Request { id: "b", trace: "2", amount: -3 }]
+}
+
+test "an amount is never rounded or guessed" {
+  amount = each("1.005", `"1,000"`, `"1,50"`, "$5", "all", "NULL", "92233720368547758.08")
+  expect read_requests("id,trace,amount\na,1,{amount}\n") fails csv.RecordError { line: 2, .. }
+}
+
+test "a missing amount doesn't turn a request into a full reversal" {
+  expect read_requests("id,trace,amout\na,1,5\n") fails csv.RecordError { .. }
+  expect read_requests("id,trace,amount\na,1\n") fails csv.ParseError { line: 2, .. }
+}
+
+test "a calendar lists holidays, and may list business days" {
+  days = read_calendar("date,kind\n2027-01-18,holiday\n2027-01-15,business\n2027-01-16,holiday\n")
+  expect [14, 15, 16, 17, 18, 19].filter(day => days.is_business_day(january(day))) == [14, 15, 19]
+}
+
+test "a weekend or a holiday can't be listed as a business day" {
+  day = january(each(16, 18))
+  expect read_calendar("date,kind\n{day},business\n2027-01-18,holiday\n") fails ConflictingDay {
+    date: day,
+  }
+}
+
+test "the report gives each reason, and is safe in a spreadsheet" {
+  rejections = [
+    Rejection { request: Request { id: "R1", trace: "007", amount: 5 }, reason: :no_original },
+    Rejection { request: Request { id: "=A1", trace: "12" }, reason: :fully_reversed },
+  ]
+  expect csv.rows(report(rejections), ',') == [
+    ["id", "trace", "amount", "reason", "explanation"],
+    ["R1", "'007", "5.00", "no_original", "no original has this trace number"],
+    ["'=A1", "12", "", "fully_reversed", "the original is already fully reversed"],
+  ]
+}
