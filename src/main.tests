@@ -1,5 +1,8 @@
 // These tests run the real main on a simulated machine.
-import server/scenarios { CommandResult, read_file, remove_file, run_command, write_file }
+import server/scenarios {
+  CommandResult, check_all_or_nothing, check_concurrent, read_file, remove_file, run_command,
+  write_file,
+}
 
 const originals_file = """
   trace,date,direction,routing,account,name,amount
@@ -103,5 +106,24 @@ test "a gap in the batch numbers stops the run" with scenarios {
   with_tool(() => {
     write_file("sent/0002/batch.json", "")
     expect run_command(command("first")) == refusal("sent/0001/batch.json: no such file or folder")
+  })
+}
+
+// Both files ask for 60.00 of the same 100.00.
+test "two runs at once act as if one ran after the other" with scenarios {
+  other = command(each("first", "second"))
+  with_tool(() => check_concurrent(command("first"), other))
+}
+
+test "whatever fails, a batch and its report are saved whole or not at all" with scenarios {
+  with_tool(() => check_all_or_nothing(command("first")))
+}
+
+test "a full disk is reported, and the next run makes the batch" with scenarios {
+  with_tool(() => {
+    scenarios.main_host().edit_disk((edit disk) => disk.free_bytes = 0)
+    expect run_command(command("first")).exit_code == 3
+    scenarios.main_host().edit_disk((edit disk) => disk.free_bytes = 1_000_000)
+    expect run_command(command("first")).stdout.starts_with("batch 0001: 1 reversed")
   })
 }
