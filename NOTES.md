@@ -14,3 +14,17 @@ SPEC.md is silent on these, so each has a decision that the owner may want to ch
 4. Nothing is reversed outside its window, which counts business days and skips weekends and holidays.
 5. A batch's control totals equal the sums of its records.
 6. No request is lost: it's in the batch, or it's in the report with a true reason.
+
+## Other rules
+- Requests are taken in the order of their file. One that doesn't fit in what's left is rejected whole, and never reduced.
+- A blank amount means the whole original, so it's rejected once part of that has been reversed.
+- The id of a rejected request may be used again, so that the request can be corrected.
+- Trace numbers and ids are compared as text, without the spaces around them. So 007 isn't 7.
+- Originals that share a trace number are all unusable, even if they're identical or only one is in the window.
+- The day after an original's date is the first that can count. An original that's dated on a weekend or a holiday is accepted.
+- `--date` is taken on trust. It isn't compared with the clock or with earlier batches.
+- A row that can't be read, in any file, stops the run before anything is written. So does an original whose amount isn't positive, or an amount with a fraction of a cent.
+- A calendar that lists a weekend or a holiday as a business day is refused.
+- Extra columns in the inputs are ignored, and so are files in the batch folder whose names aren't numbers.
+- A run that accepts no request still saves a batch, with no records.
+- The report puts a ' before any id or trace number that a spreadsheet would change or run as a formula.
