@@ -9,6 +9,7 @@ import file_trees
 import io
 import system
 import time { Date }
+import ./layout { batch_file, batch_name }
 import ./reversals/batch { Batch }
 import ./reversals/builder { Outcome }
 import ./reversals/calendar { BusinessDays, Window }
@@ -37,17 +38,27 @@ fn load<T: Owned, E: Shown>(path: Path, parse: fn(Str) -> T fails E) -> T {
   parse(text) catch e { fail Failure.bad_input("{path}: {e}") }
 }
 
-fn batch_name(number: Int) -> Text { number.zero_pad(4) }
+fn count_batches(folder: Path) -> Size {
+  names = io.list_names(folder) catch e { fail Failure.bad_input(e.unquoted()) }
+  layout.count_batches(names)
+}
 
-fn count_batches(folder: Path) -> Int {
-  io.list_names(folder).count(name => name.parse_digits(10) is not none)
+// Fails if the folder seems to hold a batch that wasn't counted.
+fn refuse_strays(folder: Path, batch_count: Size) {
+  entries = io.walk(folder, enter: below => not layout.is_unfinished_save(below)) catch e {
+    fail Failure.bad_input(e.unquoted())
+  }
+
+  if layout.find_stray(entries.map(entry => entry.name), batch_count) is some(stray) {
+    fail Failure.bad_input("{folder}/{stray}: this may be a batch that was renamed or moved")
+  }
 }
 
 // Fails if a batch is missing or damaged, since its reversals could then be made again.
 fn load_ledger(folder: Path, batch_count: Int) -> Ledger {
   var earlier = Ledger.new()
   for number in 1..=batch_count {
-    path: Path = "{folder}/{batch_name(number)}/batch.json"
+    path: Path = "{folder}/{batch_name(number)}/{batch_file}"
     saved = load(path, text => Batch.from_json(text))
     earlier = earlier.with_batch(saved) catch e { fail Failure.bad_input("{path}: {e}") }
   }
@@ -59,7 +70,7 @@ fn load_ledger(folder: Path, batch_count: Int) -> Ledger {
 fn save(path: Path, outcome: Outcome) {
   options = system.TreeOptions { max_total_bytes: Size.largest(), mode: 0o666 }
   file_trees.save_tree_with(path, options, (edit tree) => {
-    tree.add_file("batch.json", fill: add => add(outcome.batch.to_json() + "\n"))
+    tree.add_file(batch_file, fill: add => add(outcome.batch.to_json() + "\n"))
     tree.add_file("rejected.csv", fill: add => add(sheets.report(outcome.rejections)))
   })
 }
@@ -80,8 +91,9 @@ fn run(options: Options) {
   // The lock is held until the batch is saved, so that two runs can't reverse the same money.
   folder = options.folder.path()
   _lock = io.lock("{folder}/") catch e { fail Failure.bad_input(e.unquoted()) }
-  batch_count = count_batches(folder) catch e { fail Failure.bad_input(e.unquoted()) }
+  batch_count = count_batches(folder)
   earlier = load_ledger(folder, batch_count)
+  refuse_strays(folder, batch_count)
 
   outcome = builder.build(originals, requests, window, earlier) catch e {
     fail Failure.bad_input("{e}")

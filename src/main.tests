@@ -1,4 +1,5 @@
 // These tests run the real main on a simulated machine.
+import io
 import server/scenarios {
   CommandResult, check_all_or_nothing, check_concurrent, read_file, remove_file, run_command,
   write_file,
@@ -106,6 +107,37 @@ test "a gap in the batch numbers stops the run" with scenarios {
   with_tool(() => {
     write_file("sent/0002/batch.json", "")
     expect run_command(command("first")) == refusal("sent/0001/batch.json: no such file or folder")
+  })
+}
+
+fn rename(from: Path, to: Path) {
+  io.rename(from, to) catch e { panic("{e}") }
+}
+
+test "renaming or moving the newest batch stops the run until it's put back" with scenarios {
+  (place, stray): (Path, Str) = each(
+    ("sent/0001-sent", "sent/0001-sent"),
+    ("sent/done-0001", "sent/done-0001/batch.json"),
+    ("sent/archive/0001", "sent/archive/0001/batch.json"),
+  )
+  with_tool(() => {
+    write_file("sent/archive/notes.txt", "Nor is this.")
+    _ = run_command(command("first"))
+
+    rename("sent/0001", place)
+    expect run_command(command("first"))
+      == refusal("{stray}: this may be a batch that was renamed or moved")
+
+    rename(place, "sent/0001")
+    expect run_command(command("first")).stdout.starts_with("batch 0002: 0 reversed")
+  })
+}
+
+test "the newest batch is withdrawn by taking it out of the folder" with scenarios {
+  with_tool(() => {
+    first_run = run_command(command("first"))
+    rename("sent/0001", "withdrawn")
+    expect run_command(command("first")) == first_run
   })
 }
 

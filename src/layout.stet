@@ -1,0 +1,50 @@
+// The names in the folder of batches. A path here is relative to that folder, as in
+// 0001/batch.json.
+
+pub const batch_file = "batch.json"
+
+pub fn batch_name(number: Int) -> Text { number.zero_pad(4) }
+
+fn batch_path(number: Int) -> Text { "{batch_name(number)}/{batch_file}" }
+
+pub fn count_batches(names: [Text]) -> Size {
+  names.count(name => name.parse_digits(10) is not none)
+}
+
+// A run that's killed while it saves leaves such a folder. The batch in it was never finished.
+pub fn is_unfinished_save(path: Str) -> Bool { path.starts_with(".partial-tree-of-") }
+
+// Returns a path that may be a batch, but isn't one of the `batch_count` that a run reads. The
+// newest batch leaves no gap in the numbers when it's renamed, moved or zipped, so only this can
+// notice.
+pub fn find_stray(paths: [Text], batch_count: Size) -> Text? {
+  claim if result is none {
+    every path in paths { not is_stray(path, batch_count) }
+  }
+
+  claim if result is some(path) { paths.has(path) and is_stray(path, batch_count) }
+
+  var counted = Set<Text>()
+  for done in 0..batch_count {
+    invariant every path: Text { counted.has(path) == is_counted(path, done) }
+
+    counted.add(batch_path(done + 1))
+  }
+
+  next_name = batch_name(batch_count + 1)
+  paths.first_where(path => {
+    path.starts_with(next_name) or (is_batch_file(path) and not counted.has(path))
+  })
+}
+
+fn is_batch_file(path: Str) -> Bool { path == batch_file or path.ends_with("/batch.json") }
+
+spec fn is_stray(path: Str, batch_count: Int) -> Bool {
+  path.starts_with(zero_padded(batch_count + 1, 4))
+    or ((path == "batch.json" or path.ends_with("/batch.json"))
+      and not is_counted(path, batch_count))
+}
+
+spec fn is_counted(path: Str, batch_count: Int) -> Bool {
+  any number in 1..=batch_count { path.bytes == zero_padded(number, 4) + "/batch.json".bytes }
+}
