@@ -2,6 +2,7 @@
 // 0001/batch.json.
 
 pub const batch_file = "batch.json"
+pub const checksum_file = "checksum.txt"
 
 pub fn batch_name(number: Int) -> Text { number.zero_pad(4) }
 

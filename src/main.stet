@@ -9,7 +9,8 @@ import file_trees
 import io
 import system
 import time { Date }
-import ./layout { batch_file, batch_name }
+import ./checksum { Chain }
+import ./layout { batch_file, batch_name, checksum_file }
 import ./reversals/batch { Batch }
 import ./reversals/builder { Outcome }
 import ./reversals/calendar { BusinessDays, Window }
@@ -32,9 +33,13 @@ Options is cli.Cli {
 
 type Failure = bad_input(Text) | not_saved(Text)
 
+fn read_text(path: Path) -> Text {
+  io.read_text(path) catch e { fail Failure.bad_input(e.unquoted()) }
+}
+
 // Reads a file and parses it. A failure says which file it was.
 fn load<T: Owned, E: Shown>(path: Path, parse: fn(Str) -> T fails E) -> T {
-  text = io.read_text(path) catch e { fail Failure.bad_input(e.unquoted()) }
+  text = read_text(path)
   parse(text) catch e { fail Failure.bad_input("{path}: {e}") }
 }
 
@@ -54,23 +59,40 @@ fn refuse_strays(folder: Path, batch_count: Size) {
   }
 }
 
-// Fails if a batch is missing or damaged, since its reversals could then be made again.
-fn load_ledger(folder: Path, batch_count: Int) -> Ledger {
-  var earlier = Ledger.new()
-  for number in 1..=batch_count {
-    path: Path = "{folder}/{batch_name(number)}/{batch_file}"
-    saved = load(path, text => Batch.from_json(text))
-    earlier = earlier.with_batch(saved) catch e { fail Failure.bad_input("{path}: {e}") }
+fn read_checksum(path: Path) -> Text? {
+  io.read_text(path) catch e {
+    if e.reason is :missing { return none }
+    fail Failure.bad_input(e.unquoted())
   }
-
-  earlier
 }
 
-// The batch and its report appear together or not at all, and never replace an earlier one.
-fn save(path: Path, outcome: Outcome) {
+// Fails if a batch is missing or damaged, since its reversals could then be made again.
+fn load_batches(folder: Path, batch_count: Size) -> (Ledger, Chain) {
+  var earlier = Ledger.new(), chain = Chain.new()
+  for number in 1..=batch_count {
+    path: Path = "{folder}/{batch_name(number)}/{batch_file}"
+    text = read_text(path)
+    earlier = earlier.with_batch(Batch.from_json(text)) catch e {
+      fail Failure.bad_input("{path}: {e}")
+    }
+
+    checksum_path: Path = "{folder}/{batch_name(number)}/{checksum_file}"
+    saved_checksum = read_checksum(checksum_path)
+    chain.add(text, saved_checksum) catch problem {
+      fail Failure.bad_input("{checksum_path}: {problem.message}")
+    }
+  }
+
+  (earlier, chain)
+}
+
+// The batch's files appear together or not at all, and never replace an earlier one's.
+fn save(path: Path, outcome: Outcome, chain: Chain) {
+  text = outcome.batch.to_json() + "\n"
   options = system.TreeOptions { max_total_bytes: Size.largest(), mode: 0o666 }
   file_trees.save_tree_with(path, options, (edit tree) => {
-    tree.add_file(batch_file, fill: add => add(outcome.batch.to_json() + "\n"))
+    tree.add_file(batch_file, fill: add => add(text))
+    tree.add_file(checksum_file, fill: add => add(chain.next_checksum(text)))
     tree.add_file("rejected.csv", fill: add => add(sheets.report(outcome.rejections)))
   })
 }
@@ -92,7 +114,7 @@ fn run(options: Options) {
   folder = options.folder.path()
   _lock = io.lock("{folder}/") catch e { fail Failure.bad_input(e.unquoted()) }
   batch_count = count_batches(folder)
-  earlier = load_ledger(folder, batch_count)
+  (earlier, chain) = load_batches(folder, batch_count)
   refuse_strays(folder, batch_count)
 
   outcome = builder.build(originals, requests, window, earlier) catch e {
@@ -100,8 +122,14 @@ fn run(options: Options) {
   }
 
   name = batch_name(batch_count + 1)
-  save("{folder}/{name}", outcome) catch e { fail Failure.not_saved("saving batch {name}: {e}") }
+  save("{folder}/{name}", outcome, chain) catch e {
+    fail Failure.not_saved("saving batch {name}: {e}")
+  }
+
   Console.print(summary(name, outcome))
+  if batch_count > 0 and not chain.has_checksum {
+    io.print_error("reversals: the earlier batches had no checksum, so they were taken on trust")
+  }
 }
 
 fn report_error(exit_code: u8, message: Str) -> u8 {

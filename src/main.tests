@@ -103,6 +103,68 @@ test "an earlier batch that's altered, copied or missing stops the run" with sce
   })
 }
 
+fn saved_text(path: Str) -> Text { read_file(path) else panic("a run saved it") }
+
+fn wrong_checksum(name: Str) -> CommandResult {
+  refusal(
+    "sent/{name}/checksum.txt: "
+      + "the checksum doesn't match, so it or a batch has changed since it was saved"
+  )
+}
+
+test "damage that leaves the control totals right still stops the run" with scenarios {
+  (good, bad) = each(
+    (`"trace":"1"`, `"trace":"7"`),
+    (`"request":"R1"`, `"request":"R7"`),
+    ("60.00", "10.00"),
+    ("2027-01-19", "2027-01-20"),
+  )
+  with_tool(() => {
+    _ = run_command(command("first"))
+    write_file("sent/0001/batch.json", saved_text("sent/0001/batch.json").replace(good, bad))
+    expect run_command(command("second")) == wrong_checksum("0001")
+    expect read_file("sent/0002/batch.json") is none
+  })
+}
+
+test "a batch can't be replaced by another that's whole" with scenarios {
+  with_tool(() => {
+    for _ in 0..2 { _ = run_command(command("first")) }
+    for file in ["batch.json", "checksum.txt"] {
+      write_file("sent/0001/{file}", saved_text("sent/0002/{file}"))
+    }
+
+    expect run_command(command("first")) == wrong_checksum("0001")
+  })
+}
+
+test "a checksum that's lost stops the run" with scenarios {
+  with_tool(() => {
+    for _ in 0..2 { _ = run_command(command("first")) }
+    remove_file("sent/0002/checksum.txt")
+    expect run_command(command("second"))
+      == refusal("sent/0002/checksum.txt: the checksum is missing, though an earlier batch has one")
+  })
+}
+
+test "a batch from before checksums counts, and the next batch's checksum covers it"
+    with scenarios {
+  with_tool(() => {
+    _ = run_command(command("first"))
+    remove_file("sent/0001/checksum.txt")
+    expect run_command(command("second")) == CommandResult {
+      stdout: "batch 0002: 1 reversed, 1 rejected, debits 0.00, credits 40.00\n",
+      stderr: "reversals: the earlier batches had no checksum, so they were taken on trust\n",
+    }
+
+    expect run_command(command("second"))
+      == CommandResult { stdout: "batch 0003: 0 reversed, 2 rejected, debits 0.00, credits 0.00\n" }
+
+    write_file("sent/0001/batch.json", saved_text("sent/0001/batch.json").replace("R1", "R7"))
+    expect run_command(command("second")) == wrong_checksum("0002")
+  })
+}
+
 test "a gap in the batch numbers stops the run" with scenarios {
   with_tool(() => {
     write_file("sent/0002/batch.json", "")
