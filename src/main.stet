@@ -66,24 +66,65 @@ fn read_checksum(path: Path) -> Text? {
   }
 }
 
+// What a run keeps of the earlier batches.
+type History { ledger: Ledger, chain: Chain, batches: ProofOnly<List<Batch>> }
+  claim @ledger.is_for(@batches)
+
+fn batch_folder(folder: Path, number: Int) -> Path { "{folder}/{batch_name(number)}" }
+
+fn batch_path(folder: Path, number: Int) -> Path { "{batch_folder(folder, number)}/{batch_file}" }
+
+spec fn was_read(batch: Batch, folder: Path, number: Int) -> Bool {
+  any read_batch(from, read_number) returned (_, found) {
+    from == folder and read_number == number and found == batch
+  }
+}
+
+// Returns the text of a batch's file, and the batch that it holds.
+fn read_batch(folder: Path, number: Int) -> (Text, Batch) {
+  claim if succeeds {
+    any io.read_text(path, _) returned text {
+      path == batch_path(folder, number) and text == result.0
+    }
+  }
+
+  claim if succeeds { Batch.from_json(result.0) == result.1 }
+
+  path = batch_path(folder, number)
+  text = read_text(path)
+  batch = Batch.from_json(text) catch e { fail Failure.bad_input("{path}: {e}") }
+  (text, batch)
+}
+
 // Fails if a batch is missing or damaged, since its reversals could then be made again.
-fn load_batches(folder: Path, batch_count: Size) -> (Ledger, Chain) {
+fn load_history(folder: Path, batch_count: Size) -> History {
+  claim if succeeds { result.batches.size == batch_count }
+  claim if succeeds {
+    every index, batch in result.batches { was_read(batch, folder, index + 1) }
+  }
+
   var earlier = Ledger.new(), chain = Chain.new()
-  for number in 1..=batch_count {
-    path: Path = "{folder}/{batch_name(number)}/{batch_file}"
-    text = read_text(path)
-    earlier = earlier.with_batch(Batch.from_json(text)) catch e {
-      fail Failure.bad_input("{path}: {e}")
+  spec var batches = List<Batch>()
+  for done in 0..batch_count {
+    invariant batches.size == done and earlier.is_for(batches)
+    invariant every index, batch in batches { was_read(batch, folder, index + 1) }
+
+    number = done + 1
+    (text, batch) = read_batch(folder, number)
+    earlier = earlier.with_batch(batch) catch e {
+      fail Failure.bad_input("{batch_path(folder, number)}: {e}")
     }
 
-    checksum_path: Path = "{folder}/{batch_name(number)}/{checksum_file}"
+    spec batches = batches + [batch]
+
+    checksum_path: Path = "{batch_folder(folder, number)}/{checksum_file}"
     saved_checksum = read_checksum(checksum_path)
     chain.add(text, saved_checksum) catch problem {
       fail Failure.bad_input("{checksum_path}: {problem.message}")
     }
   }
 
-  (earlier, chain)
+  History { ledger: earlier, chain, batches: proof_only(batches) }
 }
 
 // The batch's files appear together or not at all, and never replace an earlier one's.
@@ -114,20 +155,20 @@ fn run(options: Options) {
   folder = options.folder.path()
   _lock = io.lock("{folder}/") catch e { fail Failure.bad_input(e.unquoted()) }
   batch_count = count_batches(folder)
-  (earlier, chain) = load_batches(folder, batch_count)
+  history = load_history(folder, batch_count)
   refuse_strays(folder, batch_count)
 
-  outcome = builder.build(originals, requests, window, earlier) catch e {
+  outcome = builder.build(originals, requests, window, history.ledger) catch e {
     fail Failure.bad_input("{e}")
   }
 
   name = batch_name(batch_count + 1)
-  save("{folder}/{name}", outcome, chain) catch e {
+  save(batch_folder(folder, batch_count + 1), outcome, history.chain) catch e {
     fail Failure.not_saved("saving batch {name}: {e}")
   }
 
   Console.print(summary(name, outcome))
-  if batch_count > 0 and not chain.has_checksum {
+  if batch_count > 0 and not history.chain.has_checksum {
     io.print_error("reversals: the earlier batches had no checksum, so they were taken on trust")
   }
 }

@@ -2,7 +2,7 @@
 import ./batch { Batch, cents }
 import ./calendar { Window }
 import ./entries { Direction, Original, Request, Reversal }
-import ./ledger { Ledger, reversed, reversed_by }
+import ./ledger { Ledger, are_new, is_carried_out_in, reversed, reversed_by, reversed_in }
 import ./pairing { Originals }
 import ./review { Reason, carries_out }
 
@@ -78,6 +78,29 @@ pub fn build(
   Outcome { batch: Batch.new(window.batch_date, records), rejections }
 }
 
+// However many batches are built, each from the ledger of those before it, they never add up to
+// more than an original's amount or carry out a request twice.
+pub proof fn is_safe_after(
+  sent: [Batch],
+  originals: Originals,
+  requests: [Request],
+  window: Window,
+  earlier: Ledger,
+) {
+  require earlier.is_for(sent)
+
+  claim if build(originals, requests, window, earlier) returns outcome {
+    every original in originals.all {
+      reversed_in(sent + [outcome.batch], original.trace)
+        <= max(original.amount.units, reversed_in(sent, original.trace))
+    }
+  }
+
+  claim if build(originals, requests, window, earlier) returns outcome {
+    every record in outcome.batch.records { not is_carried_out_in(sent, record.request) }
+  }
+}
+
 // These aren't limits. They're sizes at which no control total can overflow.
 const ordinary_cents = 1_000_000_000_000
 const ordinary_count = 9_000_000
@@ -109,13 +132,6 @@ spec fn are_within_amounts(records: [Reversal], originals: [Original], earlier: 
   every original in originals {
     reversed_by(records, original.trace) == 0
       or total_reversed(original.trace, earlier, records) <= original.amount.units
-  }
-}
-
-spec fn are_new(records: [Reversal], earlier: Ledger) -> Bool {
-  every index, record in records {
-    not earlier.reversals.has(record.request)
-      and every before in 0..index { records[before].request != record.request }
   }
 }
 

@@ -25,8 +25,33 @@ spec fn share(reversal: Reversal, trace: Str) -> Int {
   if reversal.trace == trace { reversal.amount.units } else { 0 }
 }
 
+// The same, for a list of batches.
+pub spec fn reversed_in(batches: [Batch], trace: Str) -> Int {
+  batches.sum(batch => reversed_by(batch.records, trace))
+}
+
+pub spec fn is_carried_out_in(batches: [Batch], id: Str) -> Bool {
+  any batch in batches {
+    any record in batch.records { record.request == id }
+  }
+}
+
+// The ledger counts each record of these batches once, and nothing else.
+pub spec fn Ledger.is_for(self, batches: [Batch]) -> Bool {
+  (every id: Text { @reversals.has(id) == is_carried_out_in(batches, id) })
+    and every trace: Text { reversed(@reversals, trace) == reversed_in(batches, trace) }
+}
+
+// No two of the records are for the same request, and the ledger has none of their requests.
+pub spec fn are_new(records: [Reversal], earlier: Ledger) -> Bool {
+  every index, record in records {
+    not earlier.reversals.has(record.request)
+      and every before in 0..index { records[before].request != record.request }
+  }
+}
+
 pub fn Ledger.new() -> Ledger {
-  claim result.reversals.is_empty()
+  claim result.reversals.is_empty() and result.is_for([])
 
   Ledger {}
 }
@@ -63,6 +88,8 @@ RepeatedRequest is Shown {
 
 // Returns the ledger with all the records of a batch added.
 pub fn Ledger.with_batch(take self, batch: Batch) -> Ledger {
+  claim succeeds == are_new(batch.records, old self)
+
   claim if succeeds {
     every id: Text {
       result.reversals.has(id)
