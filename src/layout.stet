@@ -40,7 +40,7 @@ pub fn find_stray(paths: [Text], batch_count: Size) -> Text? {
 
 fn is_batch_file(path: Str) -> Bool { path == batch_file or path.ends_with("/batch.json") }
 
-spec fn is_stray(path: Str, batch_count: Int) -> Bool {
+pub spec fn is_stray(path: Str, batch_count: Int) -> Bool {
   path.starts_with(zero_padded(batch_count + 1, 4))
     or ((path == "batch.json" or path.ends_with("/batch.json"))
       and not is_counted(path, batch_count))

@@ -7,6 +7,7 @@ must be proved
 import cli
 import file_trees
 import io
+import json
 import system
 import time { Date }
 import ./checksum { Chain }
@@ -31,6 +32,59 @@ Options is cli.Cli {
   originals as "ORIGINALS", requests as "REQUESTS", calendar as "CALENDAR", folder as "FOLDER"
 }
 
+// The library is given what the command line names: the three files, the date and the window.
+claim before builder.build(originals, requests, window, _) {
+  any cli.read<Options> returned options {
+    window.batch_date == options.date
+      and window.length == options.window
+      and (any sheets.read_originals(text) returned found {
+        identical(found, originals) and is_text_of(options.originals.path(), text)
+      })
+      and (any sheets.read_requests(text) returned found {
+        found == requests and is_text_of(options.requests.path(), text)
+      })
+      and (any sheets.read_calendar(text) returned found {
+        identical(found, window.calendar) and is_text_of(options.calendar.path(), text)
+      })
+  }
+}
+
+// Its ledger is that of all the numbered batches in FOLDER, which holds no stray.
+claim before builder.build(_, _, _, earlier) {
+  any cli.read<Options> returned options {
+    any load_history(folder, batch_count) returned history {
+      folder == options.folder.path()
+        and identical(earlier, history.ledger)
+        and (any io.list_names(listed) returned names {
+          listed == folder and batch_count == layout.count_batches(names)
+        })
+        and refuse_strays(folder, batch_count) returned _
+    }
+  }
+}
+
+// A run saves one batch, the one that the library built, under the next number in that folder.
+claim before save(path, batch_json, _, report) {
+  not save called
+    and (any load_history(folder, batch_count) returned _ {
+      path == batch_folder(folder, batch_count + 1)
+    })
+    and any builder.build returned outcome {
+      json.means(batch_json, outcome.batch) and report == sheets.report(outcome.rejections)
+    }
+}
+
+// It takes the lock before it looks at the folder.
+claim before count_batches(folder) {
+  any io.lock(path, _, _) returned _ { path == lock_path(folder) }
+}
+
+claim never uses files except [files.read, io.lock, save]
+
+spec fn is_text_of(path: Path, text: Str) -> Bool {
+  any io.read_text(from, _) returned contents { from == path and contents == text }
+}
+
 type Failure = bad_input(Text) | not_saved(Text)
 
 fn read_text(path: Path) -> Text {
@@ -43,6 +97,9 @@ fn load<T: Owned, E: Shown>(path: Path, parse: fn(Str) -> T fails E) -> T {
   parse(text) catch e { fail Failure.bad_input("{path}: {e}") }
 }
 
+// With the slash, a missing folder is a failure, and no file is made in its place.
+fn lock_path(folder: Path) -> Path { "{folder}/" }
+
 fn count_batches(folder: Path) -> Size {
   names = io.list_names(folder) catch e { fail Failure.bad_input(e.unquoted()) }
   layout.count_batches(names)
@@ -50,6 +107,12 @@ fn count_batches(folder: Path) -> Size {
 
 // Fails if the folder seems to hold a batch that wasn't counted.
 fn refuse_strays(folder: Path, batch_count: Size) {
+  claim if succeeds {
+    any io.walk(walked) returned found {
+      walked == folder and every entry in found { not layout.is_stray(entry.name, batch_count) }
+    }
+  }
+
   entries = io.walk(folder, enter: below => not layout.is_unfinished_save(below)) catch e {
     fail Failure.bad_input(e.unquoted())
   }
@@ -128,13 +191,12 @@ fn load_history(folder: Path, batch_count: Size) -> History {
 }
 
 // The batch's files appear together or not at all, and never replace an earlier one's.
-fn save(path: Path, outcome: Outcome, chain: Chain) {
-  text = outcome.batch.to_json() + "\n"
+fn save(path: Path, batch_json: Str, checksum: Str, report: Str) {
   options = system.TreeOptions { max_total_bytes: Size.largest(), mode: 0o666 }
   file_trees.save_tree_with(path, options, (edit tree) => {
-    tree.add_file(batch_file, fill: add => add(text))
-    tree.add_file(checksum_file, fill: add => add(chain.next_checksum(text)))
-    tree.add_file("rejected.csv", fill: add => add(sheets.report(outcome.rejections)))
+    tree.add_file(batch_file, fill: add => add(batch_json))
+    tree.add_file(checksum_file, fill: add => add(checksum))
+    tree.add_file("rejected.csv", fill: add => add(report))
   })
 }
 
@@ -153,7 +215,7 @@ fn run(options: Options) {
 
   // The lock is held until the batch is saved, so that two runs can't reverse the same money.
   folder = options.folder.path()
-  _lock = io.lock("{folder}/") catch e { fail Failure.bad_input(e.unquoted()) }
+  _lock = io.lock(lock_path(folder)) catch e { fail Failure.bad_input(e.unquoted()) }
   batch_count = count_batches(folder)
   history = load_history(folder, batch_count)
   refuse_strays(folder, batch_count)
@@ -163,7 +225,10 @@ fn run(options: Options) {
   }
 
   name = batch_name(batch_count + 1)
-  save(batch_folder(folder, batch_count + 1), outcome, history.chain) catch e {
+  batch_json = outcome.batch.to_json() + "\n"
+  next_checksum = history.chain.next_checksum(batch_json)
+  report = sheets.report(outcome.rejections)
+  save(batch_folder(folder, batch_count + 1), batch_json, next_checksum, report) catch e {
     fail Failure.not_saved("saving batch {name}: {e}")
   }
 

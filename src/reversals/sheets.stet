@@ -12,7 +12,11 @@ fn read_rows<T: Csv + Owned>(text: Str) -> List<T> {
   csv.decode<T>(text, ',', csv.RecordOptions { trim_cells: true })
 }
 
-pub fn read_originals(text: Str) -> Originals { Originals.new(read_rows<Original>(text)) }
+pub fn read_originals(text: Str) -> Originals {
+  claim if read_rows<Original>(text) returns rows { succeeds and result.all == rows }
+
+  Originals.new(read_rows<Original>(text))
+}
 
 pub fn read_requests(text: Str) -> List<Request> { read_rows<Request>(text) }
 
@@ -31,6 +35,16 @@ ConflictingDay is Shown {
 
 // A weekday that isn't listed is a business day, so the file may list just the holidays.
 pub fn read_calendar(text: Str) -> Calendar {
+  claim if read_rows<CalendarRow>(text) returns listed {
+    succeeds == every row in listed {
+      if row.kind is :business { is_open(listed, row.date.day_number()) }
+    }
+  }
+
+  claim if succeeds and read_rows<CalendarRow>(text) returns listed {
+    every day: Int { result.is_open(day) == is_open(listed, day) }
+  }
+
   rows = read_rows<CalendarRow>(text)
   days = Calendar.new(rows.filter(row => row.kind is :holiday).map(row => row.date))
   for row in rows {
@@ -40,6 +54,12 @@ pub fn read_calendar(text: Str) -> Calendar {
   }
 
   days
+}
+
+// The day is from Monday to Friday, and no row makes it a holiday. Day 4 was a Monday.
+spec fn is_open(rows: [CalendarRow], day: Int) -> Bool {
+  (day - 4).floor_mod(7) < 5
+    and not any row in rows { row.kind is :holiday and row.date.day_number() == day }
 }
 
 // The report is for a spreadsheet, which mustn't round a trace number or run a cell as a formula.
