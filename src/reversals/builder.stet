@@ -4,7 +4,7 @@ import ./calendar { Window }
 import ./entries { Direction, Original, Request, Reversal }
 import ./ledger { Ledger, are_new, is_carried_out_in, reversed, reversed_by, reversed_in }
 import ./pairing { Originals }
-import ./review { Reason, carries_out }
+import ./review { Reason, carries_out, is_first_reason }
 
 pub data Rejection { request: Request, reason: Reason }
 pub data Outcome { batch: Batch, rejections: List<Rejection> }
@@ -51,6 +51,22 @@ pub fn build(
     are_justified(result.rejections, result.batch.records, originals.all, window, earlier)
   }
 
+  // Each row gets one answer, in order, which depends only on what was carried out before it.
+  claim if succeeds {
+    are_answered_in_turn(
+      requests, result.batch.records, result.rejections, originals.all, window, earlier,
+    )
+  }
+
+  // However a row is repeated, the copies that aren't carried out are all in the report.
+  claim if succeeds {
+    every id: Text {
+      requests.count(request => request.id == id)
+        == result.batch.records.count(record => record.request == id)
+          + result.rejections.count(rejection => rejection.request.id == id)
+    }
+  }
+
   var so_far = copy earlier, records = List<Reversal>(), rejections = List<Rejection>()
   for done, request in requests {
     invariant adds_up(so_far, earlier, records)
@@ -64,6 +80,14 @@ pub fn build(
     invariant records.size + rejections.size == done
     invariant are_answered(requests[..done], records, rejections, originals.all, window)
     invariant are_justified(rejections, records, originals.all, window, earlier)
+    invariant are_answered_in_turn(
+      requests[..done],
+      records,
+      rejections,
+      originals.all,
+      window,
+      earlier,
+    )
 
     match review.review(request, originals, window, so_far) {
       :accepted(record) => {
@@ -165,6 +189,55 @@ spec fn are_justified(
       total_reversed(rejection.request.trace, earlier, records),
     )
   }
+}
+
+// The last request is answered by the last record or by the last rejection, and so on back to the
+// first, with no answer left over.
+spec fn are_answered_in_turn(
+  requests: [Request],
+  records: [Reversal],
+  rejections: [Rejection],
+  originals: [Original],
+  window: Window,
+  earlier: Ledger,
+) -> Bool {
+  request = requests.last() else return records.is_empty() and rejections.is_empty()
+  before = requests[..requests.size - 1]
+
+  if records.last() is some(record) {
+    rest = records[..records.size - 1]
+    if carries_out(record, request, originals, window)
+        and is_due(none, request, rest, originals, window, earlier)
+        and are_answered_in_turn(before, rest, rejections, originals, window, earlier) {
+      return true
+    }
+  }
+
+  rejection = rejections.last() else return false
+  rejection.request == request
+    and is_due(rejection.reason, request, records, originals, window, earlier)
+    and are_answered_in_turn(
+      before,
+      records,
+      rejections[..rejections.size - 1],
+      originals,
+      window,
+      earlier,
+    )
+}
+
+// This is the first reason to reject the request when it comes after `records`, if there is one.
+spec fn is_due(
+  reason: Reason?,
+  request: Request,
+  records: [Reversal],
+  originals: [Original],
+  window: Window,
+  earlier: Ledger,
+) -> Bool {
+  is_repeat = is_used(request.id, earlier, records)
+  cents_reversed = total_reversed(request.trace, earlier, records)
+  is_first_reason(reason, request, originals, window, is_repeat, cents_reversed)
 }
 
 // The ledger `so_far` holds the earlier batches and these records.

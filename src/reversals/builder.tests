@@ -29,6 +29,21 @@ test "partial reversals add up to the original, and no further" {
   ]
 }
 
+test "identical rows each get their own answer, with the reason that held in their turn" {
+  debit = original("1", 100)
+  part = Request { id: "a", trace: "1", amount: 60 }
+  too_much = Request { id: "b", trace: "1", amount: 50 }
+  rest = Request { id: "c", trace: "1", amount: 40 }
+  requests = [part, too_much, part, rest, too_much]
+  outcome = build(Originals.new([debit]), requests, monday_window(), Ledger.new())
+  expect outcome.batch.records == [debit.reversal("a", 60), debit.reversal("c", 40)]
+  expect outcome.rejections == [
+    Rejection { request: too_much, reason: :larger_than_remainder },
+    Rejection { request: part, reason: :repeated_request },
+    Rejection { request: too_much, reason: :fully_reversed },
+  ]
+}
+
 test "an original that has shrunk since it was reversed accepts no more" {
   var earlier = Ledger.new()
   earlier.add(original("1", 100).reversal("a", 60))

@@ -85,6 +85,25 @@ spec fn Reason.applies_to(
   }
 }
 
+// The first reason in the table that's true of the request, if there is one.
+pub spec fn is_first_reason(
+  reason: Reason?,
+  request: Request,
+  originals: [Original],
+  window: Window,
+  is_repeat: Bool,
+  cents_reversed: Int,
+) -> Bool {
+  (if reason is some(given) {
+    given.applies(request, originals, window, is_repeat, cents_reversed)
+  })
+    and every other: Reason {
+      if other.applies(request, originals, window, is_repeat, cents_reversed) {
+        reason is some(first) and Int(first) <= Int(other)
+      }
+    }
+}
+
 pub fn review(request: Request, originals: Originals, window: Window, ledger: Ledger) -> Verdict {
   spec is_repeat = ledger.reversals.has(request.id)
   spec so_far = reversed(ledger.reversals, request.trace)
@@ -101,6 +120,11 @@ pub fn review(request: Request, originals: Originals, window: Window, ledger: Le
 
   claim if result is :rejected(reason) {
     reason.applies(request, originals.all, window, is_repeat, so_far)
+  }
+
+  claim match result {
+    :accepted(_) => is_first_reason(none, request, originals.all, window, is_repeat, so_far)
+    :rejected(reason) => is_first_reason(reason, request, originals.all, window, is_repeat, so_far)
   }
 
   if ledger.has(request.id) { return :rejected(:repeated_request) }
