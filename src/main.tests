@@ -1,9 +1,11 @@
 // These tests run the real main on a simulated machine.
+import csv
 import io
 import server/scenarios {
   CommandResult, check_all_or_nothing, check_concurrent, read_file, remove_file, run_command,
   write_file,
 }
+import ./model { Entry, Model, Run }
 
 const originals_file = """
   trace,date,direction,routing,account,name,amount
@@ -219,5 +221,27 @@ test "a full disk is reported, and the next run makes the batch" with scenarios 
     expect run_command(command("first")).exit_code == 3
     scenarios.main_host().edit_disk((edit disk) => disk.free_bytes = 1_000_000)
     expect run_command(command("first")).stdout.starts_with("batch 0001: 1 reversed")
+  })
+}
+
+test "a series of runs matches a simple model" (entries: [Entry; 4], runs: [Run; 5])
+    with scenarios {
+  with_tool(() => {
+    write_file("originals", model.originals_csv(entries))
+    var expected = Model.new(entries)
+    for run in runs {
+      write_file("requests", run.requests_csv())
+      write_file("calendar", run.calendar_csv())
+      printed = run_command("originals requests calendar sent {run.options()}")
+      output = expected.run(run) else {
+        expect printed == refusal("{model.date(run.day)} isn't a business day")
+        continue
+      }
+
+      expect printed == CommandResult { stdout: output.summary }
+      expect saved_text("sent/{output.name}/batch.json") == output.batch
+      report = csv.rows(saved_text("sent/{output.name}/rejected.csv"), ',')
+      expect report.map(row => row[..4].join(",")) == output.report
+    }
   })
 }
