@@ -79,6 +79,28 @@ test "bad input writes nothing" with scenarios {
   })
 }
 
+test "a calendar that contradicts itself is refused" with scenarios {
+  with_tool(() => {
+    write_file("calendar", "date,kind\n2027-01-18,business\n2027-01-18,holiday\n")
+    expect run_command(command("first")) == refusal(
+      `calendar: "2027-01-18" is listed as a business day, but it's a holiday or at a weekend`
+    )
+  })
+}
+
+test "a batch whose total would overflow isn't saved" with scenarios {
+  with_tool(() => {
+    largest = "2027-01-19,debit,1,2,Ann,92233720368547758.07"
+    write_file(
+      "originals",
+      "trace,date,direction,routing,account,name,amount\n1,{largest}\n2,{largest}\n",
+    )
+    expect run_command(command("first"))
+      == refusal("the batch's total is too large, so split the requests")
+    expect read_file("sent/0001/batch.json") is none
+  })
+}
+
 test "a misspelled folder isn't taken for an empty history" with scenarios {
   with_tool(() => {
     expect run_command("originals first calendar snet --date 2027-01-19")
@@ -126,6 +148,39 @@ test "damage that leaves the control totals right still stops the run" with scen
     write_file("sent/0001/batch.json", saved_text("sent/0001/batch.json").replace(good, bad))
     expect run_command(command("second")) == wrong_checksum("0001")
     expect read_file("sent/0002/batch.json") is none
+  })
+}
+
+test "changing any one byte of a saved batch or its checksum stops the run" with scenarios {
+  set_time_limit(120s)
+  path = each("sent/0001/batch.json", "sent/0001/checksum.txt")
+  with_tool(() => {
+    _ = run_command(command("first"))
+    saved = saved_text(path)
+    for at in 0..saved.size {
+      var damaged = copy saved.bytes
+      damaged[at] ^= 1
+      write_file(path, damaged)
+      expect run_command(command("second")).exit_code == 2
+    }
+
+    write_file(path, saved)
+    expect run_command(command("second")).stdout.starts_with("batch 0002: 1 reversed")
+  })
+}
+
+test "a checksum or a subfolder that can't be read isn't taken to be absent" with scenarios {
+  // A folder's listing fails if one of its entries can't be looked up.
+  (path, named) = each(
+    ("sent/0001/checksum.txt", "sent/0001/checksum.txt"),
+    ("sent/archive", "sent"),
+    ("sent/archive/notes.txt", "sent/archive"),
+  )
+  with_tool(() => {
+    _ = run_command(command("first"))
+    write_file("sent/archive/notes.txt", "")
+    scenarios.main_host().edit_disk((edit disk) => disk.denied = [path])
+    expect run_command(command("second")) == refusal("{named}: access is denied")
   })
 }
 
@@ -213,6 +268,21 @@ test "two runs at once act as if one ran after the other" with scenarios {
 
 test "whatever fails, a batch and its report are saved whole or not at all" with scenarios {
   with_tool(() => check_all_or_nothing(command("first")))
+}
+
+test "whatever fails, a later batch counts the earlier one and leaves it whole" with scenarios {
+  with_tool(() => {
+    _ = run_command(command("first"))
+    check_all_or_nothing(command("second"))
+  })
+}
+
+test "the batch of a save that was killed is neither counted nor a stray" with scenarios {
+  with_tool(() => {
+    first_run = run_command(command("first"))
+    rename("sent/0001", "sent/.partial-tree-of-0001")
+    expect run_command(command("first")) == first_run
+  })
 }
 
 test "a full disk is reported, and the next run makes the batch" with scenarios {
