@@ -8,13 +8,15 @@ A Stet library, with a small command, that turns requests to undo debits and cre
     mkdir -p tmp/sent
     out/reversals example/originals.csv example/requests.csv example/calendar.csv tmp/sent --date 2027-01-07
 
-This prints `batch 0001: 2 reversed, 5 rejected, debits 1000.00, credits 120.00`, and writes `batch.json` and `rejected.csv` in `tmp/sent/0001/`.
+This prints `batch 0001: 2 reversed, 5 rejected, debits 1000.00, credits 120.00`, and writes `batch.json`, `rejected.csv` and `checksum.txt` in `tmp/sent/0001/`.
 
 `--date` is the business day on which the batch takes effect. It can be at most five business days after an original's date, or as many as `--window N` says.
 
-**Always use the same folder, and leave every batch in it.** Each run reads the earlier batches to see what's been reversed already, and takes them all to have been sent. It stops if one is damaged or the numbers have a gap, but it can't tell that the newest numbered folder was taken away. To withdraw the newest batch before it's sent, remove its folder.
+**Always use the same folder, and leave every batch in it as it was saved.** Each run reads the earlier batches to see what's been reversed already, and takes them all to have been sent. It stops if a batch doesn't match its checksum, if the numbers have a gap, or if a batch seems to have been renamed, zipped or moved within the folder. Put the batch back as it was, and run it again.
 
-The exit code is 0 if a batch was saved, even with rejections, 2 for bad input and 3 if saving failed. After a failed save or a crash, look for a new batch in the folder before you run it again.
+It can't tell that the newest batch was taken out of the folder, or packed in an archive whose name doesn't start with its number. So to withdraw the newest batch before it's sent, remove its folder, and otherwise never do.
+
+The exit code is 0 if a batch was saved, even with rejections, 2 for bad input and 3 if saving failed. After a failed save, a crash or any other exit code, look for a new batch in the folder before you run it again.
 
 ### Input
 Each file is CSV, with these columns named in its first row. Dates are written as 2027-01-07, and amounts as 12.50.
@@ -29,6 +31,8 @@ Each file is CSV, with these columns named in its first row. Dates are written a
 `batch.json` has the batch's `date`, its `records`, and its control `totals`: the number of records, and the sums of the debits and of the credits among them.
 
 `rejected.csv` has each rejected request, with an explanation and the first of these reasons that applies: `repeated_request`, `no_original`, `several_originals`, `future_original`, `window_closed`, `amount_not_positive`, `larger_than_original`, `fully_reversed`, `larger_than_remainder`.
+
+`checksum.txt` is the SHA-256 of every `batch.json` up to this one, joined in order, so the newest should match `cat tmp/sent/*/batch.json | sha256sum`. It catches accidents, and not someone who also rewrites or removes the checksums. The first release saved none, so if no batch in the folder has one, a run takes them on trust and prints a warning. The checksum that it saves covers them from then on.
 
 ## The library
 It's in src/reversals/, and touches no files. Start with `build`, in builder.stet.
@@ -64,10 +68,24 @@ For any originals, requests, holidays and earlier batches that the library is gi
 - The batch is dated on a business day, not before the original and within the window. Weekends and holidays don't count.
 - A batch never takes the total reversed against an original, earlier batches included, above its amount.
 - No request id is carried out twice.
-- Every request is carried out or rejected, and the reason for a rejection is true of that request once the batch is finished.
+- Each request row gets exactly one answer, in order, even if rows are identical. It's carried out if no reason applies in its turn, and otherwise it's rejected with the first reason that does. That reason is still true once the batch is finished.
+- A ledger that's made from a list of batches counts each of their records once. It refuses a batch only if a request id is repeated.
 - The control totals equal the count and the sums of the records, and the batch's JSON reads back as the same batch.
 - Building a batch reports no failure for up to 9 million requests against originals of up to 10 billion each. Beyond that, it refuses a batch whose totals would overflow.
 
-**Checked at run time:** the control totals of each earlier batch, as it's read.
 
-**Only tested:** reading the CSV files and writing the report; that requests are taken in order, and which reason is given when several apply; and all of the command, including that it finds every earlier batch, that two runs take turns, and that a crash leaves a whole batch or none.
+Of the command, whenever it builds a batch:
+- The library gets the originals and requests that were read from the files named, and a window made from `--date`, `--window` and the calendar file. The business days are exactly the weekdays that no row of that file makes a holiday.
+- The ledger is made from the `batch.json` of each batch from 1 up to the count of numbered names in the folder, and nothing else. The listing of the folder and its subfolders had no other `batch.json`, and no name that starts with the next number.
+- It saves at most once, under the next number, and passes the save the JSON of the batch that was built and the report of its rejections.
+
+Those proofs start from the options and rows as they were parsed, and from what the disk returned. They stop at the call that writes the files, and don't say that a run gets that far.
+
+**Checked at run time:** the control totals and the checksum of each earlier batch, as it's read. Nothing checks an earlier `rejected.csv`, since no run reads it.
+
+**Only tested:**
+- Parsing the command line and the CSV files, the default window, and the text of the report and the summary.
+- Working out and comparing checksums, how the folder's paths are spelled and its numbered names counted, and that the listing skips only unfinished saves.
+- That a valid run saves its batch, that two runs take turns, and that a crash leaves a whole batch or none.
+
+One test compares generated series of runs, each with its own date, window, calendar and requests, with a separate model of the whole command, in src/model.tests.
