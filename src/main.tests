@@ -1,5 +1,6 @@
 // These tests run the real main on a simulated machine.
 import csv
+import file_details
 import io
 import server/scenarios {
   CommandResult, check_all_or_nothing, check_concurrent, read_file, remove_file, run_command,
@@ -249,6 +250,31 @@ test "renaming or moving the newest batch stops the run until it's put back" wit
 
     rename(place, "sent/0001")
     expect run_command(command("first")).stdout.starts_with("batch 0002: 0 reversed")
+  })
+}
+
+test "zipping the newest batch into a subfolder stops the run" with scenarios {
+  with_tool(() => {
+    _ = run_command(command("first"))
+    rename("sent/0001", "zipped")
+    write_file("sent/archive/0001.zip", "PK")
+    expect run_command(command("first"))
+      == refusal("sent/archive/0001.zip: this may be a batch that was renamed or moved")
+  })
+}
+
+fn link(at: Path, target: Path) {
+  file_details.make_symlink(target, at) catch e { panic("{e}") }
+}
+
+test "moving the newest batch into a subfolder that's a link stops the run" with scenarios {
+  with_tool(() => {
+    _ = run_command(command("first"))
+    write_file("other-disk/notes.txt", "")
+    link("sent/archive", "../other-disk")
+    rename("sent/0001", "other-disk/0001")
+    expect run_command(command("first"))
+      == refusal("sent/archive: this link leads out of the folder, and may hide a batch")
   })
 }
 
