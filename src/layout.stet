@@ -42,8 +42,17 @@ fn is_batch_file(path: Str) -> Bool { path == batch_file or path.ends_with("/bat
 
 pub spec fn is_stray(path: Str, batch_count: Int) -> Bool {
   path.starts_with(zero_padded(batch_count + 1, 4))
+    or is_put_away(path, zero_padded(batch_count + 1, 4))
     or ((path == "batch.json" or path.ends_with("/batch.json"))
       and not is_counted(path, batch_count))
+}
+
+// The path is in a subfolder, and its name starts with this whole number. A CSV file is no batch.
+spec fn is_put_away(path: Str, number: [u8]) -> Bool {
+  name = path.cut_last('/').1 else return false
+  name.starts_with(number)
+    and (name.size == number.size or not name[number.size].is_digit())
+    and not name.ends_with(".csv")
 }
 
 spec fn is_counted(path: Str, batch_count: Int) -> Bool {

@@ -278,6 +278,24 @@ test "moving the newest batch into a subfolder that's a link stops the run" with
   })
 }
 
+test "a batch that's put away under its number, anywhere and in any form, is never made again"
+    with scenarios {
+  place = each("sent", "sent/archive", "sent/2027/january", "sent/0001/later", "sent/linked")
+  remains = each("0002-sent/batch.json", "0002.zip", "0002 sent.tar.gz", "0002.d/batch.json.gz")
+  with_tool(() => {
+    for requests in ["first", "second"] { _ = run_command(command(requests)) }
+    rename("sent/0002", "packed")
+    write_file("{place}/{remains}", "")
+    if place == "sent/linked" {
+      rename("sent/linked", "other-disk")
+      link("sent/linked", "../other-disk")
+    }
+
+    expect run_command(command("second")).exit_code == 2
+    expect read_file("sent/0002/batch.json") is none
+  })
+}
+
 test "the newest batch is withdrawn by taking it out of the folder" with scenarios {
   with_tool(() => {
     first_run = run_command(command("first"))
