@@ -76,7 +76,7 @@ For any originals, requests, holidays and earlier batches that the library is gi
 
 Of the command, whenever it builds a batch:
 - The library gets the originals and requests that were read from the files named, and a window made from `--date`, `--window` and the calendar file. The business days are exactly the weekdays that no row of that file makes a holiday.
-- The ledger is made from the `batch.json` of each batch from 1 up to the count of numbered names in the folder, and nothing else. The listing of the folder and its subfolders had no other `batch.json`, and no name that starts with the next number.
+- The ledger is made from the `batch.json` of each batch from 1 up to the count of numbered names in the folder, and nothing else. The listing of the folder and its subfolders had no other `batch.json`, and no name that starts with the next number (NOTES.md has two exceptions in subfolders).
 - It saves at most once, under the next number, and passes the save the JSON of the batch that was built and the report of its rejections.
 
 Those proofs start from the options and rows as they were parsed, and from what the disk returned. They stop at the call that writes the files, and don't say that a run gets that far.
@@ -85,7 +85,7 @@ Those proofs start from the options and rows as they were parsed, and from what 
 
 **Only tested:**
 - Parsing the command line and the CSV files, the default window, and the text of the report and the summary.
-- Working out and comparing checksums, how the folder's paths are spelled and its numbered names counted, and that the listing skips only unfinished saves.
+- Working out and comparing checksums, how the folder's paths are spelled and its numbered names counted, that the listing skips only unfinished saves, and that a link out of the folder stops the run.
 - That a valid run saves its batch, that two runs take turns, and that a crash leaves a whole batch or none.
 
 One test compares generated series of runs, each with its own date, window, calendar and requests, with a separate model of the whole command, in src/model.tests.

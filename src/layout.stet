@@ -34,8 +34,17 @@ pub fn find_stray(paths: [Text], batch_count: Size) -> Text? {
 
   next_name = batch_name(batch_count + 1)
   paths.first_where(path => {
-    path.starts_with(next_name) or (is_batch_file(path) and not counted.has(path))
+    is_named_for(next_name, path) or (is_batch_file(path) and not counted.has(path))
   })
+}
+
+// Subfolders are where staff keep their own files, such as inputs/0002.csv or a letter that's named
+// for a trace number, so fewer names count there.
+fn is_named_for(number: Str, path: Str) -> Bool {
+  if path.starts_with(number) { return true }
+  (_, some(name)) = path.cut_last('/') else return false
+  rest = name.strip_prefix(number) else return false
+  not (rest.get(0) is some(next) and next.is_digit()) and not name.ends_with(".csv")
 }
 
 fn is_batch_file(path: Str) -> Bool { path == batch_file or path.ends_with("/batch.json") }

@@ -9,6 +9,8 @@ test "a batch under another name, or in another place, is a stray" {
     "sent-0002/batch.json",
     ".0002/batch.json",
     "archive/0002/batch.json",
+    "archive/0002.zip",
+    "archive/0002",
     "0001/0002/batch.json",
     "batch.json",
   )
@@ -16,7 +18,15 @@ test "a batch under another name, or in another place, is a stray" {
 }
 
 test "other files and folders aren't strays" {
-  path = each("notes.txt", "2027-01-07.csv", "inputs/0002.csv", "0001.zip", "0001/my-batch.json")
+  path = each(
+    "notes.txt",
+    "2027-01-07.csv",
+    "inputs/0002.csv",
+    "0001.zip",
+    "0001/my-batch.json",
+    "archive/0001.zip",
+    "letters/000200010000001.pdf",
+  )
   expect stray_beside_first_batch(path) is none
 }
 

@@ -120,6 +120,23 @@ fn refuse_strays(folder: Path, batch_count: Size) {
   if layout.find_stray(entries.map(entry => entry.name), batch_count) is some(stray) {
     fail Failure.bad_input("{folder}/{stray}: this may be a batch that was renamed or moved")
   }
+
+  // The walk doesn't follow links, so it hasn't seen what's behind one that leads out.
+  for entry in entries {
+    if entry.stat.kind is :link and not is_within(entry.path, folder) {
+      fail Failure.bad_input(
+        "{folder}/{entry.name}: this link leads out of the folder, and may hide a batch"
+      )
+    }
+  }
+}
+
+// The runtime denies a path that leads out of FOLDER, even to ask where it leads.
+fn is_within(path: Path, folder: Path) -> Bool {
+  io.is_within(path, folder) catch e {
+    if e.reason is :denied { return false }
+    fail Failure.bad_input(e.unquoted())
+  }
 }
 
 fn read_checksum(path: Path) -> Text? {

@@ -238,7 +238,7 @@ test "renaming or moving the newest batch stops the run until it's put back" wit
   (place, stray): (Path, Str) = each(
     ("sent/0001-sent", "sent/0001-sent"),
     ("sent/done-0001", "sent/done-0001/batch.json"),
-    ("sent/archive/0001", "sent/archive/0001/batch.json"),
+    ("sent/archive/0001", "sent/archive/0001"),
   )
   with_tool(() => {
     write_file("sent/archive/notes.txt", "Nor is this.")
@@ -275,6 +275,15 @@ test "moving the newest batch into a subfolder that's a link stops the run" with
     rename("sent/0001", "other-disk/0001")
     expect run_command(command("first"))
       == refusal("sent/archive: this link leads out of the folder, and may hide a batch")
+  })
+}
+
+test "a link that stays in the folder is ignored, even if it leads to nothing" with scenarios {
+  target: Path = each("0001", "0009")
+  with_tool(() => {
+    _ = run_command(command("first"))
+    link("sent/latest", target)
+    expect run_command(command("first")).stdout.starts_with("batch 0002: 0 reversed")
   })
 }
 
