@@ -68,6 +68,28 @@ test "earlier batches count, so a second run reverses nothing again" with scenar
   })
 }
 
+test "a request isn't carried out again when the report is used as the requests" with scenarios {
+  with_tool(() => {
+    write_file("partial", "id,trace,amount\n007,1,30\n")
+    for _ in 0..2 { _ = run_command(command("partial")) }
+    expect run_command(command("sent/0002/rejected.csv")) == refusal(
+      "sent/0002/rejected.csv: id: remove the ' that the report added for spreadsheets, on line 2"
+    )
+  })
+}
+
+test "a no-break space doesn't make a new request, or hide an original's twin" with scenarios {
+  (path, column, line, text) = each(
+    ("first", "id", 3, "id,trace,amount\nR1,1,30\nR1\u{a0},1,30\n"),
+    ("originals", "trace", 4, "{originals_file}\n1\u{a0},2027-01-11,debit,1,2,Cy Okafor,100\n"),
+  )
+  with_tool(() => {
+    write_file(path, text)
+    expect run_command(command("first"))
+      == refusal("{path}: {column}: has a space or a character that can't be seen, on line {line}")
+  })
+}
+
 test "bad input writes nothing" with scenarios {
   with_tool(() => {
     write_file("bad", "id,trace,amount\nR1,1,5\nR2,1,five\n")
