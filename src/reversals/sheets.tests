@@ -1,3 +1,5 @@
+import unicode
+import ./entries { RequestId }
 import ./samples { january, original }
 
 const originals_header = "trace,date,direction,routing,account,name,amount"
@@ -41,6 +43,38 @@ test "an amount is never rounded or guessed" {
 test "a missing amount doesn't turn a request into a full reversal" {
   expect read_requests("id,trace,amout\na,1,5\n") fails csv.RecordError { .. }
   expect read_requests("id,trace,amount\na,1\n") fails csv.ParseError { line: 2, .. }
+}
+
+test "nothing that can't be seen makes an id or a trace number a different one" {
+  chars = List.filled_by(0x11_0000, code => Char.of(u32(code))).filter_map(char => char)
+  for unseen in chars.filter(char => char.is_space() or unicode.is_default_ignorable(char)) {
+    for cell in ["\"{unseen}7\"", "\"7{unseen}\""] {
+      for row in ["{cell},7,", "7,{cell},"] {
+        requests = read_requests("id,trace,amount\n{row}\n") catch _ { continue }
+        expect requests == [Request { id: "7", trace: "7" }]
+      }
+
+      originals = read_originals(
+        "{originals_header}\n{cell},2027-01-05,debit,1,2,Ann,5\n"
+      ) catch _ {
+        continue
+      }
+
+      expect originals.all[0].trace == "7"
+    }
+  }
+}
+
+test "an id may have spaces and apostrophes in it, and be in any script" {
+  id = each("REQ 12/3", "O'Neil-1", "=A1", "Büro-7", "取消1")
+  expect read_requests("id,trace,amount\n{id},1,\n")[0].id == id
+}
+
+test "a report that's read as requests never gives one a new id" (id: RequestId) {
+  request = Request { id: each(id, "007", "R1", "1E5", "=A1", "a,=1", "'tis"), trace: "1" }
+  text = report([Rejection { request, reason: :repeated_request }])
+  requests = read_requests(text) catch _ { return }
+  expect requests == [request]
 }
 
 test "a calendar lists holidays, and may list business days" {
