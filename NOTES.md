@@ -20,7 +20,7 @@ SPEC.md is silent on these, so each has a decision that the owner may want to ch
 - Requests are taken in the order of their file. One that doesn't fit in what's left is rejected whole, and never reduced.
 - A blank amount means the whole original, so it's rejected once part of that has been reversed.
 - The id of a rejected request may be used again, so that the request can be corrected.
-- Trace numbers and ids are compared as text, without the spaces around them. So 007 isn't 7.
+- Trace numbers and ids are compared as text, without the spaces around them. So 007 isn't 7. One that has a no-break space, a line break or an invisible character stops the run, and so does an id that still has the report's ' on it.
 - Originals that share a trace number are all unusable, even if they're identical or only one is in the window.
 - The day after an original's date is the first that can count. An original that's dated on a weekend or a holiday is accepted.
 - `--date` is taken on trust. It isn't compared with the clock or with earlier batches.

@@ -35,7 +35,7 @@ Each file is CSV, with these columns named in its first row. Dates are written a
 `checksum.txt` is the SHA-256 of every `batch.json` up to this one, joined in order, so the newest should match `cat tmp/sent/*/batch.json | sha256sum`. It catches accidents, and not someone who also rewrites or removes the checksums. The first release saved none, so if no batch in the folder has one, a run takes them on trust and prints a warning. The checksum that it saves covers them from then on.
 
 ## The library
-It's in src/reversals/, and touches no files. Start with `build`, in builder.stet.
+It's in src/reversals/, and touches no files. Start with `build`, in builder.stet. To make an `Original` or a `Request` from outside text, check it with `InputTrace.of` and `InputId.of`.
 
 ```stet
 import time { Date }

@@ -245,6 +245,17 @@ test "a batch from before checksums counts, and the next batch's checksum covers
   })
 }
 
+test "an earlier release's batch still counts if it has an id that's now refused" with scenarios {
+  id = each("'007", "R1\u{a0}")
+  with_tool(() => {
+    _ = run_command(command("first"))
+    remove_file("sent/0001/checksum.txt")
+    write_file("sent/0001/batch.json", saved_text("sent/0001/batch.json").replace("R1", id))
+    expect run_command(command("second")).stdout
+      == "batch 0002: 1 reversed, 1 rejected, debits 0.00, credits 40.00\n"
+  })
+}
+
 test "a gap in the batch numbers stops the run" with scenarios {
   with_tool(() => {
     write_file("sent/0002/batch.json", "")

@@ -1,6 +1,6 @@
 import ./batch { ControlTotals, TotalTooLarge }
 import ./calendar { Calendar }
-import ./entries { Direction, Money, RequestId }
+import ./entries { Direction, InputId, Money }
 import ./samples { january, original }
 
 fn monday_window() -> Window {
@@ -116,7 +116,7 @@ test "a series of batches matches a simple model" (
 
   var earlier = Ledger.new(), sent = List<Sent>()
   for asks in batches {
-    var reasons = List<(RequestId, Reason)>()
+    var reasons = List<(InputId, Reason)>()
     start = sent.size
     for ask in asks {
       if model(ask, entries, holidays, length, edit sent) is some(reason) {

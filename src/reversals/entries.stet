@@ -1,6 +1,7 @@
 // Original entries, the requests to reverse them, and the reversals that result.
 import csv { Csv }
 import time { Date }
+import unicode
 
 pub type Money = Decimal(2)
 pub type Amount = Money where it > 0, "must be more than zero"
@@ -10,10 +11,27 @@ pub type Code = Text where not it.is_empty(), "can't be blank"
 pub type Trace = Code
 pub type RequestId = Code
 
+// Trace numbers and ids are compared as text, so in the input another spelling of one would pass
+// for a new one. A saved batch isn't held to these rules, which the first releases lacked.
+pub type InputTrace = Trace
+  where is_all_visible(it), "has a space or a character that can't be seen"
+
+pub type InputId = RequestId
+  where is_all_visible(it), "has a space or a character that can't be seen",
+    csv.unescape_formula(it) == it, "remove the ' that the report added for spreadsheets"
+
+// Only plain spaces are allowed, and only between other characters.
+fn is_all_visible(text: Str) -> Bool {
+  text.trim() == text
+    and text.chars.all(
+      char => unicode.is_printable(char) and not unicode.is_default_ignorable(char)
+    )
+}
+
 pub type Direction = debit | credit
 
 pub data Original {
-  trace: Trace,
+  trace: InputTrace,
   date: Date,
   direction: Direction,
   routing: Code,
@@ -25,7 +43,7 @@ pub data Original {
 pub Original is Csv
 
 // A request with no amount is for the original's whole amount.
-pub data Request { id: RequestId, trace: Trace, amount: Money? = none }
+pub data Request { id: InputId, trace: InputTrace, amount: Money? = none }
 
 pub Request is Csv
 

@@ -1,5 +1,5 @@
 import unicode
-import ./entries { RequestId }
+import ./entries { InputId }
 import ./samples { january, original }
 
 const originals_header = "trace,date,direction,routing,account,name,amount"
@@ -70,7 +70,7 @@ test "an id may have spaces and apostrophes in it, and be in any script" {
   expect read_requests("id,trace,amount\n{id},1,\n")[0].id == id
 }
 
-test "a report that's read as requests never gives one a new id" (id: RequestId) {
+test "a report that's read as requests never gives one a new id" (id: InputId) {
   request = Request { id: each(id, "007", "R1", "1E5", "=A1", "a,=1", "'tis"), trace: "1" }
   text = report([Rejection { request, reason: :repeated_request }])
   requests = read_requests(text) catch _ { return }
