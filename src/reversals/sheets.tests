@@ -100,3 +100,9 @@ test "the report gives each reason, and is safe in a spreadsheet" {
     ["'=A1", "12", "", "fully_reversed", "the original is already fully reversed"],
   ]
 }
+
+test "the report marks an id or a trace number that a spreadsheet would take for a date" {
+  code = each("MAR12", "JAN-07", "DEC-2026", "1-JAN", "10 AM")
+  text = report([Rejection { request: Request { id: code, trace: code }, reason: :no_original }])
+  expect csv.rows(text, ',')[1][..2] == ["'{code}", "'{code}"]
+}
