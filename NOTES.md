@@ -30,4 +30,4 @@ SPEC.md is silent on these, so each has a decision that the owner may want to ch
 - A run stops at anything in the batch folder that may be a misplaced batch: a `batch.json` at any depth other than those of the numbered batches, or a name that starts with the number that the run would take, such as 0002.zip or archive/0002.zip. In a subfolder, a .csv file or a longer number doesn't count.
 - A run also stops at a subfolder that it can't look into, and at a link that leads out of the batch folder. Other files and folders are ignored.
 - A run that accepts no request still saves a batch, with no records.
-- The report puts a ' before any id or trace number that a spreadsheet would change or run as a formula.
+- The report puts a ' before any id or trace number that a spreadsheet might change or run as a formula. That includes all that have a digit, except plain numbers of up to 11 digits.

@@ -46,7 +46,8 @@ test "a run saves the batch and the report" with scenarios {
         + "\n"
     expect read_file("sent/0001/rejected.csv")
       == "\u{feff}id,trace,amount,reason,explanation\r\n"
-        + "R2,2,,window_closed,the time to reverse the original has passed\r\n"
+        + `"'R2","2","","window_closed","the time to reverse the original has passed"`
+        + "\r\n"
   })
 }
 

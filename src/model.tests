@@ -105,7 +105,7 @@ pub fn Model.run(edit self, run: Run) -> Output? {
   start = @sent.size
   var report: List<Text> = ["id,trace,amount,reason"]
   for ask in run.asks {
-    if @answer(ask, run) is some(reason) { report.push("{ask.row()},{reason}") }
+    if @answer(ask, run) is some(reason) { report.push("'{ask.row()},{reason}") }
   }
 
   @batch_count += 1

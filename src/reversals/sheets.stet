@@ -62,9 +62,9 @@ spec fn is_open(rows: [CalendarRow], day: Int) -> Bool {
     and not any row in rows { row.kind is :holiday and row.date.day_number() == day }
 }
 
-// The report is for a spreadsheet, which mustn't round a trace number or run a cell as a formula.
+// The report is for a spreadsheet, which mustn't change an id or a trace number, or run a formula.
 pub fn report(rejections: [Rejection]) -> Text {
-  var sheet = csv.Writer.for_people(',', [:words, :words])
+  var sheet = csv.Writer.for_people(',', [:codes, :codes])
   sheet.write_row(["id", "trace", "amount", "reason", "explanation"])
   for rejection in rejections {
     request = rejection.request

@@ -96,7 +96,7 @@ test "the report gives each reason, and is safe in a spreadsheet" {
   ]
   expect csv.rows(report(rejections), ',') == [
     ["id", "trace", "amount", "reason", "explanation"],
-    ["R1", "'007", "5.00", "no_original", "no original has this trace number"],
+    ["'R1", "'007", "5.00", "no_original", "no original has this trace number"],
     ["'=A1", "12", "", "fully_reversed", "the original is already fully reversed"],
   ]
 }
