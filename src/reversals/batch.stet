@@ -61,4 +61,12 @@ pub fn Batch.to_json(self) -> Text {
   json.encode(self)
 }
 
-pub fn Batch.from_json(text: Str) -> Batch { json.decode<Batch>(text) }
+pub fn Batch.from_json(text: Str) -> Batch {
+  // It returns the batch that the text holds, which may come after a byte-order mark.
+  claim if succeeds { json.means(json.unmarked(text), result) }
+  claim every batch: Batch {
+    if json.means(json.unmarked(text), batch) { succeeds and result == batch }
+  }
+
+  json.decode<Batch>(text)
+}
