@@ -4,9 +4,13 @@
 SPEC.md is silent on these, so each has a decision that the owner may want to change.
 - **How long is the window?** Five business days, as in the US ACH rules, unless the caller gives another length. One length applies to a whole batch.
 - **Does the bank need a particular file format?** None is named, so the inputs are CSV and the batch is JSON. It isn't a NACHA file.
-- **Are trace numbers ever reused?** They're taken to be unique for good. If a new original has the trace number of one that an earlier batch reversed, that reversal counts against it. This can reject a fair request, but can't reverse too much.
+- **Are trace numbers ever reused?** They're taken to be unique for good. If a new original has the trace number of one that an earlier batch reversed, that reversal counts against it. This can reject a fair request, as `fully_reversed` or `larger_than_remainder`, but can't reverse too much.
 - **Do requests have ids?** Each one has to. Otherwise a partial reversal that was submitted twice would look like two fair requests.
 - **Should a folder whose batches have no checksums be refused?** No, since the first release saved none. The run takes them on trust and prints a warning, and the checksum that it saves covers them from then on. So damage that was done to them before that run isn't noticed, unless it upsets the JSON or the control totals.
+- **Should the newest batch's number also be recorded outside that batch?** It isn't, so removing a batch's folder is all it takes to withdraw it. But if that folder is lost or given an unrelated name, its reversals can be sent again.
+- **Should a full reversal have to be asked for in words?** No, a blank amount is enough. But a requests file that's cut off just after a comma then asks for the whole original.
+- **Should `--date` be checked?** It's taken on trust, and isn't compared with the clock or with earlier batches. So a date in the past reopens a window that has closed.
+- **Should the calendar have to cover the batch's dates?** No, a weekday that isn't listed is a business day. So with last year's calendar, a batch can be dated on a holiday.
 
 ## Rules that must always hold
 1. Each reversal pairs with exactly one original. A request that matches none, or several, is rejected.
@@ -23,10 +27,10 @@ SPEC.md is silent on these, so each has a decision that the owner may want to ch
 - Trace numbers and ids are compared as text, without the spaces around them. So 007 isn't 7. One that has a no-break space, a line break or an invisible character stops the run, and so does an id that still has the report's ' on it.
 - Originals that share a trace number are all unusable, even if they're identical or only one is in the window.
 - The day after an original's date is the first that can count. An original that's dated on a weekend or a holiday is accepted.
-- `--date` is taken on trust. It isn't compared with the clock or with earlier batches.
 - A row that can't be read, in any file, stops the run before anything is written. So does an original whose amount isn't positive, or an amount with a fraction of a cent.
 - A calendar that lists a weekend or a holiday as a business day is refused.
-- Extra columns in the inputs are ignored.
+- Extra columns in the inputs are ignored, but a file in which two columns have the same name is refused.
+- At the top of the batch folder, any name that's all digits is counted as a batch. So a subfolder called 2026 stops the run, which reports a missing batch.
 - A run stops at anything in the batch folder that may be a misplaced batch: a `batch.json` at any depth other than those of the numbered batches, or a name that starts with the number that the run would take, such as 0002.zip or archive/0002.zip. In a subfolder, a .csv file or a longer number doesn't count.
 - A run also stops at a subfolder that it can't look into, and at a link that leads out of the batch folder. Other files and folders are ignored.
 - A run that accepts no request still saves a batch, with no records.

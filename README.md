@@ -12,9 +12,9 @@ This prints `batch 0001: 2 reversed, 5 rejected, debits 1000.00, credits 120.00`
 
 `--date` is the business day on which the batch takes effect. It can be at most five business days after an original's date, or as many as `--window N` says.
 
-**Always use the same folder, and leave every batch in it as it was saved.** Each run reads the earlier batches to see what's been reversed already, and takes them all to have been sent. It stops if a batch doesn't match its checksum, if the numbers have a gap, or if a batch seems to have been renamed, zipped or moved within the folder. Put the batch back as it was, and run it again.
+**Always use the same folder, and leave every batch in it as it was saved.** Each run reads the earlier batches to see what's been reversed already, and takes them all to have been sent. It stops if a batch doesn't match its checksum, if the numbers have a gap, or if it finds a batch out of place, by a stray `batch.json` or a name such as 0002.zip. Put the batch back as it was, and run it again.
 
-It can't tell that the newest batch was taken out of the folder, or packed in an archive whose name doesn't start with its number. So to withdraw the newest batch before it's sent, remove its folder, and otherwise never do.
+It can't tell that the newest batch was taken out of the folder, or kept only under another name, such as sent-0002.zip or batch-0002.json. Its reversals could then be sent again. So to withdraw the newest batch before it's sent, remove its folder, and otherwise never do.
 
 The exit code is 0 if a batch was saved, even with rejections, 2 for bad input and 3 if saving failed. After a failed save, a crash or any other exit code, look for a new batch in the folder before you run it again.
 
@@ -30,7 +30,7 @@ Each file is CSV, with these columns named in its first row. Dates are written a
 ### Output
 `batch.json` has the batch's `date`, its `records`, and its control `totals`: the number of records, and the sums of the debits and of the credits among them.
 
-`rejected.csv` has each rejected request, with an explanation and the first of these reasons that applies: `repeated_request`, `no_original`, `several_originals`, `future_original`, `window_closed`, `amount_not_positive`, `larger_than_original`, `fully_reversed`, `larger_than_remainder`.
+`rejected.csv` has each rejected request, with an explanation and the first of these reasons that applies: `repeated_request`, `no_original`, `several_originals`, `future_original`, `window_closed`, `amount_not_positive`, `larger_than_original`, `fully_reversed`, `larger_than_remainder`. It's for a spreadsheet, so most ids and trace numbers have a ' before them. Remove those if you send a request again.
 
 `checksum.txt` is the SHA-256 of every `batch.json` up to this one, joined in order, so the newest should match `cat tmp/sent/*/batch.json | sha256sum`. It catches accidents, and not someone who also rewrites or removes the checksums. The first release saved none, so if no batch in the folder has one, a run takes them on trust and prints a warning. The checksum that it saves covers them from then on.
 
@@ -73,11 +73,13 @@ For any originals, requests, holidays and earlier batches that the library is gi
 - The control totals equal the count and the sums of the records, and the batch's JSON reads back as the same batch.
 - Building a batch reports no failure for up to 9 million requests against originals of up to 10 billion each. Beyond that, it refuses a batch whose totals would overflow.
 
+These rules know an original by its trace number and a request by its id, as exact text. So if 007 is later written as 7, it's a new one. They also take the batch's date and the holidays as given.
 
 Of the command, whenever it builds a batch:
 - The library gets the originals and requests that were read from the files named, and a window made from `--date`, `--window` and the calendar file. The business days are exactly the weekdays that no row of that file makes a holiday.
-- The ledger is made from the `batch.json` of each batch from 1 up to the count of numbered names in the folder, and nothing else. The listing of the folder and its subfolders had no other `batch.json`, and no name that starts with the next number (NOTES.md has two exceptions in subfolders).
-- It saves at most once, under the next number, and passes the save the JSON of the batch that was built and the report of its rejections.
+- What's already been reversed comes from the `batch.json` of every numbered batch in the folder, and from nothing else.
+- The folder and its subfolders have no other `batch.json`, and no name that starts with the next batch's number. In a subfolder, a CSV file or a longer number is allowed.
+- It saves at most once, under the next number. What it saves is the batch that was built, and the report of that batch's rejections.
 
 Those proofs start from the options and rows as they were parsed, and from what the disk returned. They stop at the call that writes the files, and don't say that a run gets that far.
 
