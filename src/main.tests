@@ -264,6 +264,15 @@ test "a gap in the batch numbers stops the run" with scenarios {
   })
 }
 
+test "a subfolder called 2026 stops the run, which names it" with scenarios {
+  with_tool(() => {
+    _ = run_command(command("first"))
+    write_file("sent/2026/notes.txt", "")
+    printed = run_command(command("second"))
+    expect printed.exit_code == 2 and printed.stderr.starts_with("reversals: sent/2026: ")
+  })
+}
+
 fn rename(from: Path, to: Path) {
   io.rename(from, to) catch e { panic("{e}") }
 }
