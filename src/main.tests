@@ -273,6 +273,20 @@ test "a subfolder called 2026 stops the run, which names it" with scenarios {
   })
 }
 
+test "any numbered name that's out of sequence is named, with the batch that isn't there"
+    with scenarios {
+  batch_count = each(0..3)
+  name = each("0000", "1", "00001", "0004", "2026", "20270119")
+  inside = each("", "/notes.txt", "/batch.json", "/0001/batch.json")
+  with_tool(() => {
+    for _ in 0..batch_count { _ = run_command(command("first")) }
+    write_file("sent/{name}{inside}", "")
+    printed = run_command(command("second"))
+    expect printed.exit_code == 2 and printed.stderr.starts_with("reversals: sent/{name}: ")
+    expect printed.stderr.contains("batch 000{batch_count + 1}")
+  })
+}
+
 fn rename(from: Path, to: Path) {
   io.rename(from, to) catch e { panic("{e}") }
 }
