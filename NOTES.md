@@ -30,7 +30,7 @@ SPEC.md is silent on these, so each has a decision that the owner may want to ch
 - A row that can't be read, in any file, stops the run before anything is written. So does an original whose amount isn't positive, or an amount with a fraction of a cent.
 - A calendar that lists a weekend or a holiday as a business day is refused.
 - Extra columns in the inputs are ignored, but a file in which two columns have the same name is refused.
-- At the top of the batch folder, any name that's all digits is counted as a batch. So a subfolder called 2026 stops the run, which reports a missing batch.
+- At the top of the batch folder, any name that's all digits is taken for a batch. So a subfolder called 2026 stops the run, as a gap in the numbers does. The message names it, and the first batch that isn't there.
 - A run stops at anything in the batch folder that may be a misplaced batch: a `batch.json` at any depth other than those of the numbered batches, or a name that starts with the number that the run would take, such as 0002.zip or archive/0002.zip. In a subfolder, a .csv file or a longer number doesn't count.
 - A run also stops at a subfolder that it can't look into, and at a link that leads out of the batch folder. Other files and folders are ignored.
 - A run that accepts no request still saves a batch, with no records.

@@ -8,8 +8,23 @@ pub fn batch_name(number: Int) -> Text { number.zero_pad(4) }
 
 fn batch_path(number: Int) -> Text { "{batch_name(number)}/{batch_file}" }
 
-pub fn count_batches(names: [Text]) -> Size {
-  names.count(name => name.parse_digits(10) is not none)
+fn is_numbered(name: Str) -> Bool { name.parse_digits(10) is not none }
+
+pub fn count_batches(names: [Text]) -> Size { names.count(name => is_numbered(name)) }
+
+// The batches run from 0001 to just before `missing`, and `name` is numbered but isn't among them.
+pub data Gap { missing: Text, name: Text }
+
+pub fn find_gap(names: [Text]) -> Gap? {
+  present = Set.of(names)
+  var in_sequence = Set<Text>(), next = batch_name(1)
+  while present.has(next) {
+    in_sequence.add(next)
+    next = batch_name(in_sequence.size + 1)
+  }
+
+  name = try names.first_where(name => is_numbered(name) and not in_sequence.has(name))
+  Gap { missing: next, name }
 }
 
 // A run that's killed while it saves leaves such a folder. The batch in it was never finished.

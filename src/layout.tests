@@ -32,5 +32,6 @@ test "other files and folders aren't strays" {
 
 test "the numbers go on past four digits" {
   expect count_batches(["9999", "10000", "notes.txt"]) == 2
+  expect find_gap(List.filled_by(10_001, done => batch_name(done + 1)).sorted()) is none
   expect find_stray(["9999/batch.json", "10000/batch.json"], 10_000) is none
 }

@@ -102,6 +102,13 @@ fn lock_path(folder: Path) -> Path { "{folder}/" }
 
 fn count_batches(folder: Path) -> Size {
   names = io.list_names(folder) catch e { fail Failure.bad_input(e.unquoted()) }
+  if layout.find_gap(names) is some(gap) {
+    fail Failure.bad_input(
+      "{folder}/{gap.name}: this is named like a batch, but there's no batch {gap.missing}. "
+        + "Put that batch back, or rename {gap.name} if it isn't a batch"
+    )
+  }
+
   layout.count_batches(names)
 }
 

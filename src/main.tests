@@ -260,7 +260,10 @@ test "an earlier release's batch still counts if it has an id that's now refused
 test "a gap in the batch numbers stops the run" with scenarios {
   with_tool(() => {
     write_file("sent/0002/batch.json", "")
-    expect run_command(command("first")) == refusal("sent/0001/batch.json: no such file or folder")
+    expect run_command(command("first")) == refusal(
+      "sent/0002: this is named like a batch, but there's no batch 0001. "
+        + "Put that batch back, or rename 0002 if it isn't a batch"
+    )
   })
 }
 
