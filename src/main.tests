@@ -3,8 +3,8 @@ import csv
 import file_details
 import io
 import server/scenarios {
-  CommandResult, check_all_or_nothing, check_concurrent, read_file, remove_file, run_command,
-  write_file,
+  CommandResult, check_all_or_nothing, check_concurrent, read_file, read_file_bytes, remove_file,
+  run_command, write_file,
 }
 import ./model { Entry, Model, Run }
 
@@ -30,6 +30,21 @@ fn command(requests: Str) -> Text { "originals {requests} calendar sent --date 2
 
 fn refusal(message: Str) -> CommandResult {
   CommandResult { exit_code: 2, stderr: "reversals: {message}\n" }
+}
+
+// Returns every name in the batch folder, with its bytes if it's a file.
+fn folder_contents() -> List<(Text, List<u8>?)> {
+  entries = io.walk("sent", enter: _ => true) catch e { panic("{e}") }
+  entries.map(entry => (entry.name, read_file_bytes("sent/{entry.name}")))
+}
+
+// Expects the run to stop, with nothing saved or changed, and returns its message.
+fn stop_message(arguments: Str) -> Text {
+  contents = folder_contents()
+  printed = run_command(arguments)
+  expect printed.stdout == "" and printed.exit_code == 2
+  expect folder_contents() == contents
+  printed.stderr
 }
 
 test "a run saves the batch and the report" with scenarios {
@@ -362,6 +377,17 @@ test "a batch that's put away under its number, anywhere and in any form, is nev
 
     expect run_command(command("second")).exit_code == 2
     expect read_file("sent/0002/batch.json") is none
+  })
+}
+
+test "a batch that's moved out of the folder isn't sent again" with scenarios {
+  with_tool(() => {
+    _ = run_command(command("first"))
+    rename("sent/0001", "elsewhere")
+    expect stop_message(command("first")).contains("batch 0001")
+
+    rename("elsewhere", "sent/0001")
+    expect run_command(command("first")).stdout.starts_with("batch 0002: 0 reversed")
   })
 }
 
