@@ -399,6 +399,38 @@ test "the newest batch is withdrawn by taking it out of the folder" with scenari
   })
 }
 
+// Three batches were saved, and any of them may be gone. Here 0 means no latest.txt, or no option.
+test "while latest.txt names a missing batch, only a run that's told of its withdrawal saves"
+    with scenarios {
+  set_time_limit(120s)
+  kept = [1, 2, 3].filter(_ => each(true, false))
+  latest = each(0..=4)
+  withdrawn = each(0..=4)
+  with_tool(() => {
+    for number in 1..=3 {
+      _ = run_command(command("first"))
+      if not kept.has(number) { rename("sent/000{number}", "gone-{number}") }
+    }
+
+    remove_file("sent/latest.txt")
+    if latest > 0 { write_file("sent/latest.txt", "000{latest}\n") }
+    arguments = command("second") + if withdrawn > 0 { " --withdrawn {withdrawn}" } else { "" }
+
+    next = kept.size + 1
+    has_gap = kept.any(number => number > kept.size)
+    if withdrawn > 0 and (has_gap or withdrawn != latest or withdrawn != next) {
+      expect stop_message(arguments).contains("--withdrawn {withdrawn}")
+    } else if withdrawn == 0 and latest > 0 and not kept.has(latest) {
+      expect stop_message(arguments).contains("batch 000{latest}")
+    } else if has_gap {
+      expect stop_message(arguments).contains("there's no batch")
+    } else {
+      expect run_command(arguments).stdout.starts_with("batch 000{next}: 1 reversed")
+      expect read_file("sent/latest.txt") == "000{next}\n"
+    }
+  })
+}
+
 // Both files ask for 60.00 of the same 100.00.
 test "two runs at once act as if one ran after the other" with scenarios {
   other = command(each("first", "second"))
@@ -413,6 +445,27 @@ test "whatever fails, a later batch counts the earlier one and leaves it whole" 
   with_tool(() => {
     _ = run_command(command("first"))
     check_all_or_nothing(command("second"))
+  })
+}
+
+test "whatever fails, latest.txt is whole, and only moves on to a batch that was saved"
+    with scenarios {
+  set_time_limit(120s)
+  number = each(1, 2)
+  with_tool(() => {
+    if number == 2 { _ = run_command(command("first")) }
+    earlier = read_file("sent/latest.txt")
+    printed = simulate(() => run_command(command("second")))
+    scenarios.power_loss()
+
+    latest = read_file("sent/latest.txt")
+    is_saved = read_file("sent/000{number}/batch.json") is not none
+    if printed.exit_code == 0 or latest != earlier { expect latest == "000{number}\n" and is_saved }
+    if printed.exit_code == 2 { expect not is_saved }
+
+    // The next run finds the batches whole, and brings latest.txt up to date.
+    expect run_command(command("second")).exit_code == 0
+    expect read_file("sent/latest.txt") == "000{if is_saved { number + 1 } else { number }}\n"
   })
 }
 
