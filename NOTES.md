@@ -7,7 +7,6 @@ SPEC.md is silent on these, so each has a decision that the owner may want to ch
 - **Are trace numbers ever reused?** They're taken to be unique for good. If a new original has the trace number of one that an earlier batch reversed, that reversal counts against it. This can reject a fair request, as `fully_reversed` or `larger_than_remainder`, but can't reverse too much.
 - **Do requests have ids?** Each one has to. Otherwise a partial reversal that was submitted twice would look like two fair requests.
 - **Should a folder whose batches have no checksums be refused?** No, since the first release saved none. The run takes them on trust and prints a warning, and the checksum that it saves covers them from then on. So damage that was done to them before that run isn't noticed, unless it upsets the JSON or the control totals.
-- **Should the newest batch's number also be recorded outside that batch?** It isn't, so removing a batch's folder is all it takes to withdraw it. But if that folder is lost or given an unrelated name, its reversals can be sent again.
 - **Should a full reversal have to be asked for in words?** No, a blank amount is enough. But a requests file that's cut off just after a comma then asks for the whole original.
 - **Should `--date` be checked?** It's taken on trust, and isn't compared with the clock or with earlier batches. So a date in the past reopens a window that has closed.
 - **Should the calendar have to cover the batch's dates?** No, a weekday that isn't listed is a business day. So with last year's calendar, a batch can be dated on a holiday.
@@ -19,6 +18,8 @@ SPEC.md is silent on these, so each has a decision that the owner may want to ch
 4. Nothing is reversed outside its window, which counts business days and skips weekends and holidays.
 5. A batch's control totals equal the sums of its records.
 6. No request is lost: it's in the batch, or it's in the report with a true reason.
+7. While `latest.txt` names a batch that's missing, no run saves a batch, unless it's told that this very batch was withdrawn.
+8. A crash never damages `latest.txt`, or moves it on to a batch that wasn't saved.
 
 ## Other rules
 - Requests are taken in the order of their file. One that doesn't fit in what's left is rejected whole, and never reduced.
@@ -33,5 +34,6 @@ SPEC.md is silent on these, so each has a decision that the owner may want to ch
 - At the top of the batch folder, any name that's all digits is taken for a batch. So a subfolder called 2026 stops the run, as a gap in the numbers does. The message names it, and the first batch that isn't there.
 - A run stops at anything in the batch folder that may be a misplaced batch: a `batch.json` at any depth other than those of the numbered batches, or a name that starts with the number that the run would take, such as 0002.zip or archive/0002.zip. In a subfolder, a .csv file or a longer number doesn't count.
 - A run also stops at a subfolder that it can't look into, and at a link that leads out of the batch folder. Other files and folders are ignored.
+- The number in `latest.txt` needs no leading zeros, and may have spaces or line breaks around it. 0 isn't a batch's number, so it stops the run, and so does a `latest.txt` that's a link to nothing.
 - A run that accepts no request still saves a batch, with no records.
 - The report puts a ' before any id or trace number that a spreadsheet might change or run as a formula. That includes all that have a digit, except plain numbers of up to 11 digits.

@@ -8,15 +8,15 @@ A Stet library, with a small command, that turns requests to undo debits and cre
     mkdir -p tmp/sent
     out/reversals example/originals.csv example/requests.csv example/calendar.csv tmp/sent --date 2027-01-07
 
-This prints `batch 0001: 2 reversed, 5 rejected, debits 1000.00, credits 120.00`, and writes `batch.json`, `rejected.csv` and `checksum.txt` in `tmp/sent/0001/`.
+This prints `batch 0001: 2 reversed, 5 rejected, debits 1000.00, credits 120.00`, and writes `batch.json`, `rejected.csv` and `checksum.txt` in `tmp/sent/0001/`. It then writes that batch's number to `tmp/sent/latest.txt`.
 
 `--date` is the business day on which the batch takes effect. It can be at most five business days after an original's date, or as many as `--window N` says.
 
-**Always use the same folder, and leave every batch in it as it was saved.** Each run reads the earlier batches to see what's been reversed already, and takes them all to have been sent. It stops if a batch doesn't match its checksum, if the numbers have a gap, or if it finds a batch out of place, by a stray `batch.json` or a name such as 0002.zip. Put the batch back as it was, and run it again.
+**Always use the same folder, and leave every batch in it as it was saved.** Each run reads the earlier batches to see what's been reversed already, and takes them all to have been sent. It stops if a batch doesn't match its checksum, if the numbers have a gap, if `latest.txt` can't be read or names a batch that's missing, or if it finds a batch out of place, by a stray `batch.json` or a name such as 0002.zip. Put the batch back as it was, and run it again. If `latest.txt` is absent or behind, as it may be after a crash, the run goes on and brings it up to date.
 
-It can't tell that the newest batch was taken out of the folder, or kept only under another name, such as sent-0002.zip or batch-0002.json. Its reversals could then be sent again. So to withdraw the newest batch before it's sent, remove its folder, and otherwise never do.
+**To withdraw the newest batch before it's sent,** remove its folder and give the next run `--withdrawn N`, with that batch's number. That run saves its own batch as number N. The option is only allowed when `latest.txt` says N and that batch alone is missing.
 
-The exit code is 0 if a batch was saved, even with rejections, 2 for bad input and 3 if saving failed. After a failed save, a crash or any other exit code, look for a new batch in the folder before you run it again.
+The exit code is 0 if a batch was saved, even with rejections, 2 if the run stopped and changed nothing, and 3 if saving the batch or `latest.txt` failed. So everyone who runs it has to be able to write that file. After a failed save, a crash or any other exit code, look for a new batch in the folder before you run it again.
 
 ### Input
 Each file is CSV, with these columns named in its first row. Dates are written as 2027-01-07, and amounts as 12.50.

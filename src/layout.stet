@@ -3,10 +3,16 @@
 
 pub const batch_file = "batch.json"
 pub const checksum_file = "checksum.txt"
+pub const latest_file = "latest.txt"
+
+pub type BatchNumber = Int where it >= 1, "must be a batch's number"
 
 pub fn batch_name(number: Int) -> Text { number.zero_pad(4) }
 
 fn batch_path(number: Int) -> Text { "{batch_name(number)}/{batch_file}" }
+
+// Reads the text of latest.txt, which staff may have written by hand.
+pub fn parse_latest(text: Str) -> BatchNumber? { BatchNumber.of(try text.trim().parse_digits(10)) }
 
 fn is_numbered(name: Str) -> Bool { name.parse_digits(10) is not none }
 
@@ -32,7 +38,7 @@ pub fn is_unfinished_save(path: Str) -> Bool { path.starts_with(".partial-tree-o
 
 // Returns a path that may be a batch, but isn't one of the `batch_count` that a run reads. The
 // newest batch leaves no gap in the numbers when it's renamed, moved or zipped, so only this can
-// notice.
+// notice if latest.txt is absent or behind, or the batch is said to be withdrawn.
 pub fn find_stray(paths: [Text], batch_count: Size) -> Text? {
   claim if result is none {
     every path in paths { not is_stray(path, batch_count) }

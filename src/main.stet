@@ -1,7 +1,8 @@
 // The command. It reads the files, has the library build a batch, and saves that with its report.
 //
 // Each batch gets a numbered folder inside FOLDER, and is read again by every later run, which is
-// how a reversal is never sent twice.
+// how a reversal is never sent twice. The newest number is also kept in latest.txt, so that a run
+// can tell if that batch is lost.
 must be proved
 
 import cli
@@ -11,7 +12,7 @@ import json
 import system
 import time { Date }
 import ./checksum { Chain }
-import ./layout { batch_file, batch_name, checksum_file }
+import ./layout { BatchNumber, batch_file, batch_name, checksum_file, latest_file }
 import ./reversals/batch { Batch }
 import ./reversals/builder { Outcome }
 import ./reversals/calendar { BusinessDays, Window }
@@ -26,6 +27,7 @@ data Options {
   folder: cli.File,          // holds every batch so far, and has to exist
   date: Date,                // the business day on which the batch takes effect
   window: BusinessDays = 5,  // how many business days after its date an entry can be reversed
+  withdrawn: BatchNumber?,   // the number of the newest batch, if it was removed before it was sent
 }
 
 Options is cli.Cli {
@@ -75,11 +77,11 @@ claim before save(path, batch_json, _, report) {
 }
 
 // It takes the lock before it looks at the folder.
-claim before count_batches(folder) {
+claim before count_batches(folder, _) {
   any io.lock(path, _, _) returned _ { path == lock_path(folder) }
 }
 
-claim never uses files except [files.read, io.lock, save]
+claim never uses files except [files.read, io.lock, io.save, save]
 
 spec fn is_text_of(path: Path, text: Str) -> Bool {
   any io.read_text(from, _) returned contents { from == path and contents == text }
@@ -100,8 +102,33 @@ fn load<T: Owned, E: Shown>(path: Path, parse: fn(Str) -> T fails E) -> T {
 // With the slash, a missing folder is a failure, and no file is made in its place.
 fn lock_path(folder: Path) -> Path { "{folder}/" }
 
-fn count_batches(folder: Path) -> Size {
+fn latest_path(folder: Path) -> Path { "{folder}/{latest_file}" }
+
+// Returns none only if there's no such name. A link that leads to nothing can't be read.
+fn read_latest(folder: Path) -> BatchNumber? {
+  path = latest_path(folder)
+  advice = "Restore it, or write the newest batch's number in it"
+  text = {
+    if not io.exists(path) { return none }
+    io.read_text(path)
+  } catch e {
+    fail Failure.bad_input("{e.unquoted()}. {advice}")
+  }
+
+  layout.parse_latest(text) else fail Failure.bad_input("{path}: holds no batch number. {advice}")
+}
+
+// Fails if a batch is missing, unless it's the newest and was withdrawn.
+fn count_batches(folder: Path, withdrawn: BatchNumber?) -> Size {
   names = io.list_names(folder) catch e { fail Failure.bad_input(e.unquoted()) }
+  latest = read_latest(folder)
+  if latest is some(number) and not names.has(batch_name(number)) and withdrawn != number {
+    fail Failure.bad_input(
+      "{latest_path(folder)} names batch {batch_name(number)}, which is missing. "
+        + "Put it back, or if it was withdrawn before it was sent, give --withdrawn {number}"
+    )
+  }
+
   if layout.find_gap(names) is some(gap) {
     fail Failure.bad_input(
       "{folder}/{gap.name}: this is named like a batch, but there's no batch {gap.missing}. "
@@ -109,7 +136,15 @@ fn count_batches(folder: Path) -> Size {
     )
   }
 
-  layout.count_batches(names)
+  batch_count = layout.count_batches(names)
+  if withdrawn is some(number) and (latest != number or number != batch_count + 1) {
+    fail Failure.bad_input(
+      "it's only for the batch that {latest_path(folder)} names, once that batch's folder is "
+        + "removed. Check the number, or leave the option out"
+    )
+  }
+
+  batch_count
 }
 
 // Fails if the folder seems to hold a batch that wasn't counted.
@@ -239,7 +274,11 @@ fn run(options: Options) {
   // The lock is held until the batch is saved, so that two runs can't reverse the same money.
   folder = options.folder.path()
   _lock = io.lock(lock_path(folder)) catch e { fail Failure.bad_input(e.unquoted()) }
-  batch_count = count_batches(folder)
+  batch_count = count_batches(folder, options.withdrawn) catch :bad_input(message) {
+    number = options.withdrawn else fail Failure.bad_input(message)
+    fail Failure.bad_input("--withdrawn {number} isn't allowed: {message}")
+  }
+
   history = load_history(folder, batch_count)
   refuse_strays(folder, batch_count)
 
@@ -253,6 +292,14 @@ fn run(options: Options) {
   report = sheets.report(outcome.rejections)
   save(batch_folder(folder, batch_count + 1), batch_json, next_checksum, report) catch e {
     fail Failure.not_saved("saving batch {name}: {e}")
+  }
+
+  // This comes second, since a crash may leave latest.txt behind the batches but never ahead.
+  io.save(latest_path(folder), "{name}\n") catch e {
+    fail Failure.not_saved(
+      "batch {name} was saved, but its number wasn't: {e.unquoted()}. "
+        + "Keep the batch in the folder, and make sure that the next run can write {latest_file}"
+    )
   }
 
   Console.print(summary(name, outcome))

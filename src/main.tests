@@ -309,6 +309,14 @@ fn rename(from: Path, to: Path) {
   io.rename(from, to) catch e { panic("{e}") }
 }
 
+// The command once the newest batch has left its place. It gets past latest.txt in each way that
+// there is, so only the other checks on the folder can stop it.
+fn command_past_latest(requests: Str, newest: Int) -> Text {
+  if each(true, false) { return command(requests) + " --withdrawn {newest}" }
+  remove_file("sent/latest.txt")
+  command(requests)
+}
+
 test "renaming or moving the newest batch stops the run until it's put back" with scenarios {
   (place, stray): (Path, Str) = each(
     ("sent/0001-sent", "sent/0001-sent"),
@@ -320,7 +328,7 @@ test "renaming or moving the newest batch stops the run until it's put back" wit
     _ = run_command(command("first"))
 
     rename("sent/0001", place)
-    expect run_command(command("first"))
+    expect run_command(command_past_latest("first", 1))
       == refusal("{stray}: this may be a batch that was renamed or moved")
 
     rename(place, "sent/0001")
@@ -333,7 +341,7 @@ test "zipping the newest batch into a subfolder stops the run" with scenarios {
     _ = run_command(command("first"))
     rename("sent/0001", "zipped")
     write_file("sent/archive/0001.zip", "PK")
-    expect run_command(command("first"))
+    expect run_command(command_past_latest("first", 1))
       == refusal("sent/archive/0001.zip: this may be a batch that was renamed or moved")
   })
 }
@@ -342,13 +350,17 @@ fn link(at: Path, target: Path) {
   file_details.make_symlink(target, at) catch e { panic("{e}") }
 }
 
+fn chmod(path: Path, mode: Int) {
+  file_details.chmod(path, mode) catch e { panic("{e}") }
+}
+
 test "moving the newest batch into a subfolder that's a link stops the run" with scenarios {
   with_tool(() => {
     _ = run_command(command("first"))
     write_file("other-disk/notes.txt", "")
     link("sent/archive", "../other-disk")
     rename("sent/0001", "other-disk/0001")
-    expect run_command(command("first"))
+    expect run_command(command_past_latest("first", 1))
       == refusal("sent/archive: this link leads out of the folder, and may hide a batch")
   })
 }
@@ -375,7 +387,7 @@ test "a batch that's put away under its number, anywhere and in any form, is nev
       link("sent/linked", "../other-disk")
     }
 
-    expect run_command(command("second")).exit_code == 2
+    expect run_command(command_past_latest("second", 2)).exit_code == 2
     expect read_file("sent/0002/batch.json") is none
   })
 }
@@ -384,18 +396,77 @@ test "a batch that's moved out of the folder isn't sent again" with scenarios {
   with_tool(() => {
     _ = run_command(command("first"))
     rename("sent/0001", "elsewhere")
-    expect stop_message(command("first")).contains("batch 0001")
+    expect stop_message(command("first"))
+      == "reversals: sent/latest.txt names batch 0001, which is missing. "
+        + "Put it back, or if it was withdrawn before it was sent, give --withdrawn 1\n"
 
     rename("elsewhere", "sent/0001")
     expect run_command(command("first")).stdout.starts_with("batch 0002: 0 reversed")
   })
 }
 
-test "the newest batch is withdrawn by taking it out of the folder" with scenarios {
+test "the newest batch is withdrawn by taking it out of the folder, and saying so once"
+    with scenarios {
+  arguments = command("first") + " --withdrawn {each("1", "0001")}"
   with_tool(() => {
     first_run = run_command(command("first"))
     rename("sent/0001", "withdrawn")
-    expect run_command(command("first")) == first_run
+    expect run_command(arguments) == first_run
+    expect stop_message(arguments)
+      == "reversals: --withdrawn 1 isn't allowed: it's only for the batch that sent/latest.txt "
+        + "names, once that batch's folder is removed. Check the number, or leave the option out\n"
+  })
+}
+
+test "a latest.txt that holds no batch number stops the run" with scenarios {
+  text = each("", "\n", "one\n", "-1\n", "0000\n", "0001\n0002\n", "99999999999999999999\n")
+  with_tool(() => {
+    _ = run_command(command("first"))
+    write_file("sent/latest.txt", text)
+    expect stop_message(command("second"))
+      == "reversals: sent/latest.txt: holds no batch number. "
+        + "Restore it, or write the newest batch's number in it\n"
+
+    write_file("sent/latest.txt", each("1", "0001\r\n"))
+    expect run_command(command("second")).stdout.starts_with("batch 0002: 1 reversed")
+  })
+}
+
+type Unreadable = not_text | folder | broken_link | link_out
+
+test "a latest.txt that can't be read isn't taken to be absent" with scenarios {
+  kind = each(Unreadable.all)
+  with_tool(() => {
+    write_file("outside", "0001\n")
+    match kind {
+      :not_text => write_file("sent/latest.txt", [0xff])
+      :folder => write_file("sent/latest.txt/0001", "")
+      :broken_link => link("sent/latest.txt", "nothing")
+      :link_out => link("sent/latest.txt", "../outside")
+    }
+
+    expect stop_message(command("first")).starts_with("reversals: sent/latest.txt: ")
+    expect stop_message(command("first") + " --withdrawn 1")
+      .starts_with("reversals: --withdrawn 1 isn't allowed: sent/latest.txt: ")
+  })
+}
+
+test "if latest.txt can't be written, the run exits 3 and its batch still counts" with scenarios {
+  with_tool(() => {
+    _ = run_command(command("first"))
+    chmod("sent/latest.txt", 0o444)
+    expect run_command(command("second")) == CommandResult {
+      exit_code: 3,
+      stderr: "reversals: batch 0002 was saved, but its number wasn't: sent/latest.txt: access is "
+        + "denied. Keep the batch in the folder, and make sure that the next run can write "
+        + "latest.txt\n",
+    }
+
+    expect read_file("sent/latest.txt") == "0001\n"
+
+    chmod("sent/latest.txt", 0o644)
+    expect run_command(command("second")).stdout.starts_with("batch 0003: 0 reversed")
+    expect read_file("sent/latest.txt") == "0003\n"
   })
 }
 
@@ -407,8 +478,8 @@ test "while latest.txt names a missing batch, only a run that's told of its with
   latest = each(0..=4)
   withdrawn = each(0..=4)
   with_tool(() => {
+    for _ in 1..=3 { expect run_command(command("first")).exit_code == 0 }
     for number in 1..=3 {
-      _ = run_command(command("first"))
       if not kept.has(number) { rename("sent/000{number}", "gone-{number}") }
     }
 
@@ -425,7 +496,8 @@ test "while latest.txt names a missing batch, only a run that's told of its with
     } else if has_gap {
       expect stop_message(arguments).contains("there's no batch")
     } else {
-      expect run_command(arguments).stdout.starts_with("batch 000{next}: 1 reversed")
+      reversed = if kept.has(1) { 1 } else { 2 }  // Only the first batch reversed anything.
+      expect run_command(arguments).stdout.starts_with("batch 000{next}: {reversed} reversed")
       expect read_file("sent/latest.txt") == "000{next}\n"
     }
   })
@@ -437,14 +509,31 @@ test "two runs at once act as if one ran after the other" with scenarios {
   with_tool(() => check_concurrent(command("first"), other))
 }
 
+test "two runs at once don't both take a withdrawn batch's place" with scenarios {
+  with_tool(() => {
+    _ = run_command(command("first"))
+    rename("sent/0001", "withdrawn")
+    check_concurrent(command("first") + " --withdrawn 1", command("second") + " --withdrawn 1")
+  })
+}
+
+// A fault may leave latest.txt behind, so it has a test of its own below.
 test "whatever fails, a batch and its report are saved whole or not at all" with scenarios {
-  with_tool(() => check_all_or_nothing(command("first")))
+  with_tool(() => check_all_or_nothing(command("first"), ignored_files: ["sent/latest.txt"]))
 }
 
 test "whatever fails, a later batch counts the earlier one and leaves it whole" with scenarios {
   with_tool(() => {
     _ = run_command(command("first"))
-    check_all_or_nothing(command("second"))
+    check_all_or_nothing(command("second"), ignored_files: ["sent/latest.txt"])
+  })
+}
+
+test "whatever fails, a withdrawn batch stays missing until it's replaced whole" with scenarios {
+  with_tool(() => {
+    _ = run_command(command("first"))
+    io.remove_tree("sent/0001") catch e { panic("{e}") }
+    check_all_or_nothing(command("second") + " --withdrawn 1")
   })
 }
 
@@ -473,6 +562,7 @@ test "the batch of a save that was killed is neither counted nor a stray" with s
   with_tool(() => {
     first_run = run_command(command("first"))
     rename("sent/0001", "sent/.partial-tree-of-0001")
+    remove_file("sent/latest.txt")
     expect run_command(command("first")) == first_run
   })
 }
