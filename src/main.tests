@@ -26,7 +26,9 @@ fn with_tool(scene: fn()) {
   scenarios.run(main, autostart: false, files: files, scene)
 }
 
-fn command(requests: Str) -> Text { "originals {requests} calendar sent --date 2027-01-19" }
+fn command(requests: Str, date: Str = "2027-01-19") -> Text {
+  "originals {requests} calendar sent --date {date}"
+}
 
 fn refusal(message: Str) -> CommandResult {
   CommandResult { exit_code: 2, stderr: "reversals: {message}\n" }
@@ -81,6 +83,13 @@ test "earlier batches count, so a second run reverses nothing again" with scenar
       == "batch 0002: 0 reversed, 2 rejected, debits 0.00, credits 0.00\n"
     expect run_command(command("second")).stdout
       == "batch 0003: 1 reversed, 1 rejected, debits 0.00, credits 40.00\n"
+  })
+}
+
+test "an earlier date doesn't reopen a window that has closed" with scenarios {
+  with_tool(() => {
+    expect run_command(command("first", "2027-02-01")).stdout.starts_with("batch 0001: 0 reversed")
+    expect stop_message(command("first", "2027-01-19")).contains("2027-02-01")
   })
 }
 
