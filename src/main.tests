@@ -359,6 +359,10 @@ fn link(at: Path, target: Path) {
   file_details.make_symlink(target, at) catch e { panic("{e}") }
 }
 
+fn remove_tree(path: Path) {
+  io.remove_tree(path) catch e { panic("{e}") }
+}
+
 fn chmod(path: Path, mode: Int) {
   file_details.chmod(path, mode) catch e { panic("{e}") }
 }
@@ -541,7 +545,7 @@ test "whatever fails, a later batch counts the earlier one and leaves it whole" 
 test "whatever fails, a withdrawn batch stays missing until it's replaced whole" with scenarios {
   with_tool(() => {
     _ = run_command(command("first"))
-    io.remove_tree("sent/0001") catch e { panic("{e}") }
+    remove_tree("sent/0001")
     check_all_or_nothing(command("second") + " --withdrawn 1")
   })
 }
@@ -585,24 +589,40 @@ test "a full disk is reported, and the next run makes the batch" with scenarios 
   })
 }
 
-test "a series of runs matches a simple model" (entries: [Entry; 4], runs: [Run; 5])
-    with scenarios {
+// Each step is a run, and whether staff first withdraw the newest batch.
+fn compare_with_model(entries: [Entry], steps: [(Run, Bool)]) {
   with_tool(() => {
     write_file("originals", model.originals_csv(entries))
     var expected = Model.new(entries)
-    for run in runs {
+    for (run, withdraws) in steps {
+      if withdraws and expected.withdraw() is some(name) { remove_tree("sent/{name}") }
       write_file("requests", run.requests_csv())
       write_file("calendar", run.calendar_csv())
-      printed = run_command("originals requests calendar sent {run.options()}")
-      output = expected.run(run) else {
-        expect printed == refusal("{model.date(run.day)} isn't a business day")
+      option = if expected.withdrawn is some(number) { " --withdrawn {number}" } else { "" }
+      arguments = "originals requests calendar sent {run.options()}{option}"
+      output = expected.run(run) catch stop {
+        expect stop_message(arguments) == "reversals: {stop.message}\n"
         continue
       }
 
-      expect printed == CommandResult { stdout: output.summary }
+      expect run_command(arguments) == CommandResult { stdout: output.summary }
+      expect saved_text("sent/latest.txt") == "{output.name}\n"
       expect saved_text("sent/{output.name}/batch.json") == output.batch
       report = csv.rows(saved_text("sent/{output.name}/rejected.csv"), ',')
       expect report.map(row => row[..4].join(",")) == output.report
     }
   })
+}
+
+// With the dates in order, few of the runs stop, so they build up a longer history.
+test "a series of runs matches a simple model" (entries: [Entry; 4], runs: [Run; 5])
+    with scenarios {
+  compare_with_model(entries, runs.sorted_by(run => run.day).map(run => (run, false)))
+}
+
+test "a series with dates in any order, and withdrawals, matches the model" (
+  entries: [Entry; 4],
+  steps: [(Run, Bool); 6],
+) with scenarios {
+  compare_with_model(entries, steps)
 }

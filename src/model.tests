@@ -13,9 +13,17 @@ pub data Entry { trace: Trace, day: Day, is_debit: Bool, cents: Cents }
 pub data Ask { id: Id, trace: Trace, cents: AskedCents? }
 pub data Run { asks: [Ask; 5], day: Day, window: Length?, holidays: [Day; 2] }
 
-data Sent { id: Id, entry: Entry, cents: Int }
+data Sent { id: Id, entry: Entry, cents: Int, batch: Int }
 
-pub type Model { entries: List<Entry>, sent: List<Sent> = [], batch_count: Int = 0 }
+pub type Model {
+  entries: List<Entry>,
+  sent: List<Sent> = [],
+  batch_days: List<Day> = [],
+  pub readonly withdrawn: Int? = none,  // This batch was removed, and hasn't been replaced yet.
+}
+
+// A run stops, with this message.
+pub data Stop { message: Text }
 
 // What a run prints and saves. Each row of the report has just its first four cells.
 pub data Output { name: Text, summary: Text, batch: Text, report: List<Text> }
@@ -85,7 +93,7 @@ fn Model.answer(edit self, ask: Ask, run: Run) -> Str? {
   if taken == entry.cents { return "fully_reversed" }
   if taken + cents > entry.cents { return "larger_than_remainder" }
 
-  @sent.push(Sent { id: ask.id, entry, cents })
+  @sent.push(Sent { id: ask.id, entry, cents, batch: @batch_days.size + 1 })
   none
 }
 
@@ -98,9 +106,28 @@ fn Sent.json(self) -> Text {
     """.replace("\n", "")
 }
 
-// Returns none if the run isn't on a business day.
-pub fn Model.run(edit self, run: Run) -> Output? {
-  if not run.is_open(run.day) { return none }
+// Forgets the newest batch, if one may be withdrawn, and returns its name.
+pub fn Model.withdraw(edit self) -> Text? {
+  if @withdrawn is not none { return none }
+  number = @batch_days.size
+  _ = try @batch_days.pop()
+  @sent.retain(sent => sent.batch != number)
+  @withdrawn = number
+  "000{number}"
+}
+
+// The run is told of any batch that was withdrawn.
+pub fn Model.run(edit self, run: Run) -> Output {
+  if not run.is_open(run.day) {
+    fail Stop { message: "{date(run.day)} isn't a business day" }
+  }
+
+  if @batch_days.last() is some(newest) and run.day < newest {
+    fail Stop {
+      message: "--date {date(run.day)} is before {date(newest)}, the date of batch "
+        + "000{@batch_days.size}. Give that date or a later one",
+    }
+  }
 
   start = @sent.size
   var report: List<Text> = ["id,trace,amount,reason"]
@@ -108,8 +135,9 @@ pub fn Model.run(edit self, run: Run) -> Output? {
     if @answer(ask, run) is some(reason) { report.push("'{ask.row()},{reason}") }
   }
 
-  @batch_count += 1
-  name = "000{@batch_count}"
+  @batch_days.push(run.day)
+  @withdrawn = none
+  name = "000{@batch_days.size}"
   records = @sent[start..]
   debits = money(records.filter(sent => not sent.entry.is_debit).sum(sent => sent.cents))
   credits = money(records.filter(sent => sent.entry.is_debit).sum(sent => sent.cents))
