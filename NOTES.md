@@ -8,7 +8,6 @@ SPEC.md is silent on these, so each has a decision that the owner may want to ch
 - **Do requests have ids?** Each one has to. Otherwise a partial reversal that was submitted twice would look like two fair requests.
 - **Should a folder whose batches have no checksums be refused?** No, since the first release saved none. The run takes them on trust and prints a warning, and the checksum that it saves covers them from then on. So damage that was done to them before that run isn't noticed, unless it upsets the JSON or the control totals.
 - **Should a full reversal have to be asked for in words?** No, a blank amount is enough. But a requests file that's cut off just after a comma then asks for the whole original.
-- **Should `--date` be checked?** It's taken on trust, and isn't compared with the clock or with earlier batches. So a date in the past reopens a window that has closed.
 - **Should the calendar have to cover the batch's dates?** No, a weekday that isn't listed is a business day. So with last year's calendar, a batch can be dated on a holiday.
 
 ## Rules that must always hold
@@ -20,6 +19,7 @@ SPEC.md is silent on these, so each has a decision that the owner may want to ch
 6. No request is lost: it's in the batch, or it's in the report with a true reason.
 7. While `latest.txt` names a batch that's missing, no run saves a batch, unless it's told that this very batch was withdrawn.
 8. A crash never damages `latest.txt`, or moves it on to a batch that wasn't saved.
+9. A new batch is never dated before the one that it follows.
 
 ## Other rules
 - Requests are taken in the order of their file. One that doesn't fit in what's left is rejected whole, and never reduced.

@@ -10,7 +10,7 @@ A Stet library, with a small command, that turns requests to undo debits and cre
 
 This prints `batch 0001: 2 reversed, 5 rejected, debits 1000.00, credits 120.00`, and writes `batch.json`, `rejected.csv` and `checksum.txt` in `tmp/sent/0001/`. It then writes that batch's number to `tmp/sent/latest.txt`.
 
-`--date` is the business day on which the batch takes effect. It can be at most five business days after an original's date, or as many as `--window N` says.
+`--date` is the business day on which the batch takes effect. It can be at most five business days after an original's date, or as many as `--window N` says. It can't be before the date of the newest batch in the folder, even one with no records. It isn't compared with the clock, so if a batch is dated too late by mistake, withdraw it.
 
 **Always use the same folder, and leave every batch in it as it was saved.** Each run reads the earlier batches to see what's been reversed already, and takes them all to have been sent. It stops if a batch doesn't match its checksum, if the numbers have a gap, if `latest.txt` can't be read or names a batch that's missing, or if it finds a batch out of place, by a stray `batch.json` or a name such as 0002.zip. Put the batch back as it was, and run it again. If `latest.txt` is absent or behind, as it may be after a crash, the run goes on and brings it up to date.
 

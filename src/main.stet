@@ -189,7 +189,7 @@ fn read_checksum(path: Path) -> Text? {
 }
 
 // What a run keeps of the earlier batches.
-type History { ledger: Ledger, chain: Chain, batches: ProofOnly<List<Batch>> }
+type History { ledger: Ledger, chain: Chain, newest_date: Date?, batches: ProofOnly<List<Batch>> }
   claim @ledger.is_for(@batches)
 
 fn batch_folder(folder: Path, number: Int) -> Path { "{folder}/{batch_name(number)}" }
@@ -226,6 +226,7 @@ fn load_history(folder: Path, batch_count: Size) -> History {
   }
 
   var earlier = Ledger.new(), chain = Chain.new()
+  var newest_date: Date? = none
   spec var batches = List<Batch>()
   for done in 0..batch_count {
     invariant batches.size == done and earlier.is_for(batches)
@@ -236,6 +237,7 @@ fn load_history(folder: Path, batch_count: Size) -> History {
       fail Failure.bad_input("{batch_path(folder, number)}: {e}")
     }
 
+    newest_date = batch.date
     spec batches = batches + [batch]
 
     checksum_path: Path = "{batch_folder(folder, number)}/{checksum_file}"
@@ -245,7 +247,7 @@ fn load_history(folder: Path, batch_count: Size) -> History {
     }
   }
 
-  History { ledger: earlier, chain, batches: proof_only(batches) }
+  History { ledger: earlier, chain, newest_date, batches: proof_only(batches) }
 }
 
 // The batch's files appear together or not at all, and never replace an earlier one's.
@@ -281,6 +283,12 @@ fn run(options: Options) {
 
   history = load_history(folder, batch_count)
   refuse_strays(folder, batch_count)
+  if history.newest_date is some(newest) and options.date < newest {
+    fail Failure.bad_input(
+      "--date {options.date} is before {newest}, the date of batch {batch_name(batch_count)}. "
+        + "Give that date or a later one"
+    )
+  }
 
   outcome = builder.build(originals, requests, window, history.ledger) catch e {
     fail Failure.bad_input("{e}")

@@ -93,6 +93,17 @@ test "an earlier date doesn't reopen a window that has closed" with scenarios {
   })
 }
 
+test "a batch with a mistyped date can be withdrawn, and its date then doesn't count"
+    with scenarios {
+  with_tool(() => {
+    for date in ["2027-01-19", "2027-11-19"] { _ = run_command(command("first", date)) }
+    remove_tree("sent/0002")
+    expect stop_message(command("second", "2027-01-15") + " --withdrawn 2").contains("2027-01-19")
+    expect run_command(command("second") + " --withdrawn 2").stdout
+      == "batch 0002: 1 reversed, 1 rejected, debits 0.00, credits 40.00\n"
+  })
+}
+
 test "a request isn't carried out again when the report is used as the requests" with scenarios {
   with_tool(() => {
     write_file("partial", "id,trace,amount\n007,1,30\n")
@@ -267,6 +278,29 @@ test "a batch from before checksums counts, and the next batch's checksum covers
 
     write_file("sent/0001/batch.json", saved_text("sent/0001/batch.json").replace("R1", "R7"))
     expect run_command(command("second")) == wrong_checksum("0002")
+  })
+}
+
+// Saves new checksums, as if the batches had been saved as they now are.
+fn rewrite_checksums(batch_count: Int) {
+  var chain = Chain.new()
+  for number in 1..=batch_count {
+    text = saved_text("sent/000{number}/batch.json")
+    checksum = chain.next_checksum(text)
+    write_file("sent/000{number}/checksum.txt", checksum)
+    chain.add(text, checksum)
+  }
+}
+
+test "if an earlier release left the dates out of order, only the newest batch's counts"
+    with scenarios {
+  with_tool(() => {
+    for _ in 0..2 { _ = run_command(command("first")) }
+    saved = saved_text("sent/0001/batch.json")
+    write_file("sent/0001/batch.json", saved.replace("2027-01-19", "2027-01-22"))
+    rewrite_checksums(2)
+    expect stop_message(command("second", "2027-01-15")).contains("2027-01-19")
+    expect run_command(command("second")).stdout.starts_with("batch 0003: 1 reversed")
   })
 }
 
