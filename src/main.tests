@@ -147,6 +147,15 @@ test "a calendar that contradicts itself is refused" with scenarios {
   })
 }
 
+test "last year's calendar doesn't allow a batch on this year's holiday" with scenarios {
+  with_tool(() => {
+    write_file("calendar", "date,kind\n2026-11-26,holiday\n2026-12-25,holiday\n")
+    expect stop_message(command("first", "2027-01-18"))
+      == "reversals: calendar: no row is in 2027. "
+        + "Add that year's holidays, or a business day if it has none\n"
+  })
+}
+
 test "a batch whose total would overflow isn't saved" with scenarios {
   with_tool(() => {
     largest = "2027-01-19,debit,1,2,Ann,92233720368547758.07"
