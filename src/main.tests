@@ -156,6 +156,21 @@ test "last year's calendar doesn't allow a batch on this year's holiday" with sc
   })
 }
 
+test "a run goes on just if the calendar has a row, of either kind, in its year" with scenarios {
+  dates = ["2026-12-31", "2027-01-01", "2027-12-31", "2028-01-03"].filter(_ => each(true, false))
+  kind = each("holiday", "business")
+  (date, year) = each(("2026-12-30", "2026"), ("2027-01-04", "2027"), ("2028-01-04", "2028"))
+  with_tool(() => {
+    rows = dates.map(listed => "{listed},{kind},added on {date}\n")
+    write_file("calendar", "date,kind,note\n" + rows.join(""))
+    if dates.any(listed => listed.starts_with(year)) {
+      expect run_command(command("first", date)).stdout.starts_with("batch 0001: ")
+    } else {
+      expect stop_message(command("first", date)).contains("no row is in {year}")
+    }
+  })
+}
+
 test "a batch whose total would overflow isn't saved" with scenarios {
   with_tool(() => {
     largest = "2027-01-19,debit,1,2,Ann,92233720368547758.07"
