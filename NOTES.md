@@ -8,7 +8,6 @@ SPEC.md is silent on these, so each has a decision that the owner may want to ch
 - **Do requests have ids?** Each one has to. Otherwise a partial reversal that was submitted twice would look like two fair requests.
 - **Should a folder whose batches have no checksums be refused?** No, since the first release saved none. The run takes them on trust and prints a warning, and the checksum that it saves covers them from then on. So damage that was done to them before that run isn't noticed, unless it upsets the JSON or the control totals.
 - **Should a full reversal have to be asked for in words?** No, a blank amount is enough. But a requests file that's cut off just after a comma then asks for the whole original.
-- **Should the calendar have to cover the batch's dates?** No, a weekday that isn't listed is a business day. So with last year's calendar, a batch can be dated on a holiday.
 
 ## Rules that must always hold
 1. Each reversal pairs with exactly one original. A request that matches none, or several, is rejected.

@@ -25,7 +25,7 @@ Each file is CSV, with these columns named in its first row. Dates are written a
 |-|-|
 | Originals | `trace`, `date` (when it settled), `direction` (`debit` or `credit`), `routing`, `account`, `name`, `amount` |
 | Requests | `id` (your own, and never reused), `trace`, `amount` (blank for the original's whole amount) |
-| Calendar | `date`, `kind` (`holiday` or `business`). A weekday that isn't listed is a business day |
+| Calendar | `date`, `kind` (`holiday` or `business`). A weekday that isn't listed is a business day. It needs a row, of either kind, in the year of `--date` |
 
 ### Output
 `batch.json` has the batch's `date`, its `records`, and its control `totals`: the number of records, and the sums of the debits and of the credits among them.

@@ -15,7 +15,7 @@ import ./checksum { Chain }
 import ./layout { BatchNumber, batch_file, batch_name, checksum_file, latest_file }
 import ./reversals/batch { Batch }
 import ./reversals/builder { Outcome }
-import ./reversals/calendar { BusinessDays, Window }
+import ./reversals/calendar { BusinessDays, Calendar, Window }
 import ./reversals/ledger { Ledger }
 import ./reversals/sheets
 
@@ -97,6 +97,17 @@ fn read_text(path: Path) -> Text {
 fn load<T: Owned, E: Shown>(path: Path, parse: fn(Str) -> T fails E) -> T {
   text = read_text(path)
   parse(text) catch e { fail Failure.bad_input("{path}: {e}") }
+}
+
+fn load_calendar(path: Path, year: Int) -> Calendar {
+  (days, has_year) = load(path, text => (sheets.read_calendar(text), sheets.lists_year(text, year)))
+  if not has_year {
+    fail Failure.bad_input(
+      "{path}: no row is in {year}. Add that year's holidays, or a business day if it has none"
+    )
+  }
+
+  days
 }
 
 // With the slash, a missing folder is a failure, and no file is made in its place.
@@ -269,7 +280,7 @@ fn summary(name: Str, outcome: Outcome) -> Text {
 fn run(options: Options) {
   originals = load(options.originals.path(), text => sheets.read_originals(text))
   requests = load(options.requests.path(), text => sheets.read_requests(text))
-  days = load(options.calendar.path(), text => sheets.read_calendar(text))
+  days = load_calendar(options.calendar.path(), options.date.year)
   window = Window.new(days, options.date, options.window)
     else fail Failure.bad_input("{options.date} isn't a business day")
 

@@ -14,7 +14,7 @@ awk 'BEGIN {
   for (i = 0; i < 600000; i++) printf "R%d,%015d,40\n", i, i % 200000
 }' > requests.csv
 
-printf 'date,kind\n' > calendar.csv
+printf 'date,kind\n2027-01-01,holiday\n' > calendar.csv
 mkdir sent
 
 build() { "$PROGRAM" originals.csv requests.csv calendar.csv sent --date 2027-01-07; }

@@ -7,7 +7,7 @@ trace,date,direction,routing,account,name,amount
 1,2027-01-05,debit,011000015,0042,Ann Lee,100.00
 END
 printf 'id,trace,amount\nR1,1,30\nR2,9,5\n' > requests.csv
-printf 'date,kind\n' > calendar.csv
+printf 'date,kind\n2027-01-01,holiday\n' > calendar.csv
 mkdir sent
 
 build() { "$PROGRAM" originals.csv requests.csv calendar.csv sent --date 2027-01-07; }

@@ -56,6 +56,12 @@ pub fn read_calendar(text: Str) -> Calendar {
   days
 }
 
+// Says whether a calendar file has a row, of either kind, in this year. If not, it's out of date,
+// and `read_calendar` would take all of that year's holidays for business days.
+pub fn lists_year(text: Str, year: Int) -> Bool {
+  read_rows<CalendarRow>(text).any(row => row.date.year == year)
+}
+
 // The day is from Monday to Friday, and no row makes it a holiday. Day 4 was a Monday.
 spec fn is_open(rows: [CalendarRow], day: Int) -> Bool {
   (day - 4).floor_mod(7) < 5
