@@ -287,6 +287,16 @@ test "a checksum that's lost stops the run" with scenarios {
   })
 }
 
+test "a batch that's changed isn't trusted once its checksum is removed" with scenarios {
+  with_tool(() => {
+    _ = run_command(command("first"))
+    remove_file("sent/0001/checksum.txt")
+    saved = saved_text("sent/0001/batch.json")
+    write_file("sent/0001/batch.json", saved.replace(`"R1","trace":"1"`, `"R7","trace":"7"`))
+    expect stop_message(command("first")).contains("the checksum is missing")
+  })
+}
+
 test "a batch from before checksums counts, and the next batch's checksum covers it"
     with scenarios {
   with_tool(() => {
