@@ -297,6 +297,20 @@ test "a batch that's changed isn't trusted once its checksum is removed" with sc
   })
 }
 
+test "whichever batches have lost their checksums, the run stops at the first" with scenarios {
+  lost = [1, 2, 3].filter(_ => each(true, false))
+  with_tool(() => {
+    for _ in 1..=3 { _ = run_command(command("first")) }
+    for number in lost { remove_file("sent/000{number}/checksum.txt") }
+    if lost.first() is some(number) {
+      expect stop_message(command("second"))
+        .starts_with("reversals: sent/000{number}/checksum.txt: the checksum is missing")
+    } else {
+      expect run_command(command("second")).stdout.starts_with("batch 0004: 1 reversed")
+    }
+  })
+}
+
 test "a batch from before checksums counts, and the next batch's checksum covers it"
     with scenarios {
   with_tool(() => {
