@@ -12,7 +12,7 @@ This prints `batch 0001: 2 reversed, 5 rejected, debits 1000.00, credits 120.00`
 
 `--date` is the business day on which the batch takes effect. It can be at most five business days after an original's date, or as many as `--window N` says. It can't be before the date of the newest batch in the folder, even one with no records. It isn't compared with the clock, so if a batch is dated too late by mistake, withdraw it.
 
-**Always use the same folder, and leave every batch in it as it was saved.** Each run reads the earlier batches to see what's been reversed already, and takes them all to have been sent. It stops if a batch doesn't match its checksum, if the numbers have a gap, if `latest.txt` can't be read or names a batch that's missing, or if it finds a batch out of place, by a stray `batch.json` or a name such as 0002.zip. Put the batch back as it was, and run it again. If `latest.txt` is absent or behind, as it may be after a crash, the run goes on and brings it up to date.
+**Always use the same folder, and leave every batch in it as it was saved.** Each run reads the earlier batches to see what's been reversed already, and takes them all to have been sent. It stops if a batch has no checksum or doesn't match it, if the numbers have a gap, if `latest.txt` can't be read or names a batch that's missing, or if it finds a batch out of place, by a stray `batch.json` or a name such as 0002.zip. Put the batch back as it was, and run it again. If `latest.txt` is absent or behind, as it may be after a crash, the run goes on and brings it up to date.
 
 **To withdraw the newest batch before it's sent,** remove its folder and give the next run `--withdrawn N`, with that batch's number. That run saves its own batch as number N. The option is only allowed when `latest.txt` says N and that batch alone is missing.
 
@@ -32,7 +32,7 @@ Each file is CSV, with these columns named in its first row. Dates are written a
 
 `rejected.csv` has each rejected request, with an explanation and the first of these reasons that applies: `repeated_request`, `no_original`, `several_originals`, `future_original`, `window_closed`, `amount_not_positive`, `larger_than_original`, `fully_reversed`, `larger_than_remainder`. It's for a spreadsheet, so most ids and trace numbers have a ' before them. Remove those if you send a request again.
 
-`checksum.txt` is the SHA-256 of every `batch.json` up to this one, joined in order, so the newest should match `cat tmp/sent/*/batch.json | sha256sum`. It catches accidents, and not someone who also rewrites or removes the checksums. The first release saved none, so if no batch in the folder has one, a run takes them on trust and prints a warning. The checksum that it saves covers them from then on.
+`checksum.txt` is the SHA-256 of every `batch.json` up to this one, joined in order, so the newest should match `cat tmp/sent/*/batch.json | sha256sum`. It catches accidents, and not someone who also rewrites the checksums. The first release saved none, so a folder with any of its batches no longer opens.
 
 ## The library
 It's in src/reversals/, and touches no files. Start with `build`, in builder.stet. To make an `Original` or a `Request` from outside text, check it with `InputTrace.of` and `InputId.of`.

@@ -322,9 +322,6 @@ fn run(options: Options) {
   }
 
   Console.print(summary(name, outcome))
-  if batch_count > 0 and not history.chain.has_checksum {
-    io.print_error("reversals: the earlier batches had no checksum, so they were taken on trust")
-  }
 }
 
 fn report_error(exit_code: u8, message: Str) -> u8 {

@@ -282,8 +282,10 @@ test "a checksum that's lost stops the run" with scenarios {
   with_tool(() => {
     for _ in 0..2 { _ = run_command(command("first")) }
     remove_file("sent/0002/checksum.txt")
-    expect run_command(command("second"))
-      == refusal("sent/0002/checksum.txt: the checksum is missing, though an earlier batch has one")
+    expect run_command(command("second")) == refusal(
+      "sent/0002/checksum.txt: the checksum is missing, so the batch can't be trusted. "
+        + "Restore it from a backup"
+    )
   })
 }
 
@@ -308,24 +310,6 @@ test "whichever batches have lost their checksums, the run stops at the first" w
     } else {
       expect run_command(command("second")).stdout.starts_with("batch 0004: 1 reversed")
     }
-  })
-}
-
-test "a batch from before checksums counts, and the next batch's checksum covers it"
-    with scenarios {
-  with_tool(() => {
-    _ = run_command(command("first"))
-    remove_file("sent/0001/checksum.txt")
-    expect run_command(command("second")) == CommandResult {
-      stdout: "batch 0002: 1 reversed, 1 rejected, debits 0.00, credits 40.00\n",
-      stderr: "reversals: the earlier batches had no checksum, so they were taken on trust\n",
-    }
-
-    expect run_command(command("second"))
-      == CommandResult { stdout: "batch 0003: 0 reversed, 2 rejected, debits 0.00, credits 0.00\n" }
-
-    write_file("sent/0001/batch.json", saved_text("sent/0001/batch.json").replace("R1", "R7"))
-    expect run_command(command("second")) == wrong_checksum("0002")
   })
 }
 
@@ -356,8 +340,8 @@ test "an earlier release's batch still counts if it has an id that's now refused
   id = each("'007", "R1\u{a0}")
   with_tool(() => {
     _ = run_command(command("first"))
-    remove_file("sent/0001/checksum.txt")
     write_file("sent/0001/batch.json", saved_text("sent/0001/batch.json").replace("R1", id))
+    rewrite_checksums(1)
     expect run_command(command("second")).stdout
       == "batch 0002: 1 reversed, 1 rejected, debits 0.00, credits 40.00\n"
   })
