@@ -138,6 +138,15 @@ test "bad input writes nothing" with scenarios {
   })
 }
 
+test "requests that are cut off before an amount don't reverse the whole original" with scenarios {
+  with_tool(() => {
+    write_file("cut", "id,trace,amount\nR1,1,")
+    expect stop_message(command("cut"))
+      == "reversals: cut: it ends just before an amount, so it may have been cut short. "
+        + "Get the whole file, or if that amount is meant to be blank, add a line break\n"
+  })
+}
+
 test "a calendar that contradicts itself is refused" with scenarios {
   with_tool(() => {
     write_file("calendar", "date,kind\n2027-01-18,business\n2027-01-18,holiday\n")
