@@ -147,6 +147,45 @@ test "requests that are cut off before an amount don't reverse the whole origina
   })
 }
 
+test "wherever the requests are cut, no more is reversed than they asked for" with scenarios {
+  whole = each(
+    "id,trace,amount\nR1,1,30\n",
+    "amount,id,trace\n30,R1,1\n",
+    "id,trace,amount,memo\nR1,1,30,rent\n",
+    "\u{feff}\r\ntrace,id,\"amount\"\r\n1,R1,\"30\"\r\n",
+    "memo,id,trace, amount\t\n\"a,\nb\",R1,1,30\n",
+  )
+  size = each(0..=whole.size)
+  with_tool(() => {
+    write_file("cut", whole.bytes[..size])
+    printed = run_command(command("cut"))
+    if size == whole.size { expect printed.stdout.ends_with("credits 30.00\n") }
+    if read_file("sent/0001/batch.json") is some(saved) {
+      expect Batch.from_json(saved).totals.credits <= 30
+    } else {
+      expect printed.exit_code == 2 and printed.stderr.starts_with("reversals: cut: ")
+    }
+  })
+}
+
+test "only a blank amount at the very end needs a line break" with scenarios {
+  (text, credits) = each(
+    ("id,trace,amount\nR1,1,\n", "100.00"),
+    ("id,trace,amount\r\nR1,1,\r\n", "100.00"),
+    ("id,trace,amount\nR1,1,\"\"", "100.00"),
+    ("amount,id,trace\n,R1,1", "100.00"),
+    ("id,trace,amount,memo\nR1,1,,", "100.00"),
+    ("id,trace,amount,\nR1,1,30,", "30.00"),
+    ("id,trace,amount\nR1,1,30", "30.00"),
+  )
+  with_tool(() => {
+    write_file("requests", text)
+    expect run_command(command("requests")) == CommandResult {
+      stdout: "batch 0001: 1 reversed, 0 rejected, debits 0.00, credits {credits}\n",
+    }
+  })
+}
+
 test "a calendar that contradicts itself is refused" with scenarios {
   with_tool(() => {
     write_file("calendar", "date,kind\n2027-01-18,business\n2027-01-18,holiday\n")
