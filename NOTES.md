@@ -6,7 +6,6 @@ SPEC.md is silent on these, so each has a decision that the owner may want to ch
 - **Does the bank need a particular file format?** None is named, so the inputs are CSV and the batch is JSON. It isn't a NACHA file.
 - **Are trace numbers ever reused?** They're taken to be unique for good. If a new original has the trace number of one that an earlier batch reversed, that reversal counts against it. This can reject a fair request, as `fully_reversed` or `larger_than_remainder`, but can't reverse too much.
 - **Do requests have ids?** Each one has to. Otherwise a partial reversal that was submitted twice would look like two fair requests.
-- **Should a full reversal have to be asked for in words?** No, a blank amount is enough. But a requests file that's cut off just after a comma then asks for the whole original.
 
 ## Rules that must always hold
 1. Each reversal pairs with exactly one original. A request that matches none, or several, is rejected.

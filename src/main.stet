@@ -16,6 +16,7 @@ import ./layout { BatchNumber, batch_file, batch_name, checksum_file, latest_fil
 import ./reversals/batch { Batch }
 import ./reversals/builder { Outcome }
 import ./reversals/calendar { BusinessDays, Calendar, Window }
+import ./reversals/entries { Request }
 import ./reversals/ledger { Ledger }
 import ./reversals/sheets
 
@@ -97,6 +98,19 @@ fn read_text(path: Path) -> Text {
 fn load<T: Owned, E: Shown>(path: Path, parse: fn(Str) -> T fails E) -> T {
   text = read_text(path)
   parse(text) catch e { fail Failure.bad_input("{path}: {e}") }
+}
+
+fn load_requests(path: Path) -> List<Request> {
+  (requests, is_cut) =
+    load(path, text => (sheets.read_requests(text), sheets.ends_before_amount(text)))
+  if is_cut {
+    fail Failure.bad_input(
+      "{path}: it ends just before an amount, so it may have been cut short. "
+        + "Get the whole file, or if that amount is meant to be blank, add a line break"
+    )
+  }
+
+  requests
 }
 
 fn load_calendar(path: Path, year: Int) -> Calendar {
@@ -279,7 +293,7 @@ fn summary(name: Str, outcome: Outcome) -> Text {
 
 fn run(options: Options) {
   originals = load(options.originals.path(), text => sheets.read_originals(text))
-  requests = load(options.requests.path(), text => sheets.read_requests(text))
+  requests = load_requests(options.requests.path())
   days = load_calendar(options.calendar.path(), options.date.year)
   window = Window.new(days, options.date, options.window)
     else fail Failure.bad_input("{options.date} isn't a business day")

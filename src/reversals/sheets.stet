@@ -6,6 +6,8 @@ import ./calendar { Calendar }
 import ./entries { Original, Request }
 import ./pairing { Originals }
 
+const cell_padding = ascii_set(" \t")  // This is what `trim_cells` removes.
+
 // A row that can't be read fails the whole file. Skipping an original could make its twin look like
 // the only match.
 fn read_rows<T: Csv + Owned>(text: Str) -> List<T> {
@@ -19,6 +21,14 @@ pub fn read_originals(text: Str) -> Originals {
 }
 
 pub fn read_requests(text: Str) -> List<Request> { read_rows<Request>(text) }
+
+// Says whether a requests file ends in a comma that opens its last amount. That may be a file that
+// was cut short, which `read_requests` would take to ask for the whole original.
+pub fn ends_before_amount(text: Str) -> Bool {
+  if not text.ends_with(",") { return false }
+  columns = csv.named_reader(text, ',').names
+  columns.last() is some(name) and name.trim_chars(cell_padding) == "amount"
+}
 
 type DayKind = business | holiday
 data CalendarRow { date: Date, kind: DayKind }

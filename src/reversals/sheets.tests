@@ -35,6 +35,12 @@ test "a request's amount may be blank, and the review judges its sign" {
     == [Request { id: "a", trace: "1" }, Request { id: "b", trace: "2", amount: -3 }]
 }
 
+test "the library reads requests that end before an amount, and leaves its caller to refuse them" {
+  text = "id,trace,amount\na,1,"
+  expect read_requests(text) == [Request { id: "a", trace: "1" }]
+  expect ends_before_amount(text)
+}
+
 test "an amount is never rounded or guessed" {
   amount = each("1.005", `"1,000"`, `"1,50"`, "$5", "all", "NULL", "92233720368547758.08")
   expect read_requests("id,trace,amount\na,1,{amount}\n") fails csv.RecordError { line: 2, .. }
