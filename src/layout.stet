@@ -11,6 +11,8 @@ pub fn batch_name(number: Int) -> Text { number.zero_pad(4) }
 
 fn batch_path(number: Int) -> Text { "{batch_name(number)}/{batch_file}" }
 
+pub fn latest_line(number: Int) -> Text { "{batch_name(number)}\n" }
+
 // Reads the text of latest.txt, which staff may have written by hand.
 pub fn parse_latest(text: Str) -> BatchNumber? { BatchNumber.of(try text.trim().parse_digits(10)) }
 

@@ -77,6 +77,40 @@ claim before save(path, batch_json, _, report) {
     }
 }
 
+// If latest.txt names a batch that isn't in the folder, a run can only save one in its place, and
+// only if it was told that this batch was withdrawn.
+claim before save(path, _, _, _) {
+  any cli.read<Options> returned options {
+    any read_latest(folder) returned latest {
+      folder == options.folder.path()
+        and if latest is some(number) {
+          is_listed(folder, number)
+            or (options.withdrawn == number and path == batch_folder(folder, number))
+        }
+    }
+  }
+}
+
+// A batch is never dated before the one that it follows.
+claim before save(path, batch_json, _, _) {
+  any load_history(folder, batch_count) returned history {
+    path == batch_folder(folder, batch_count + 1) and any builder.build returned outcome {
+      json.means(batch_json, outcome.batch)
+        and if history.batches.last() is some(newest) { newest.date <= outcome.batch.date }
+    }
+  }
+}
+
+// The only other file that's written is latest.txt. It gets the number of a batch that's saved.
+claim before io.save(path, text, durable) {
+  any load_history(folder, batch_count) returned _ {
+    path == latest_path(folder)
+      and durable
+      and text == layout.latest_line(batch_count + 1).bytes
+      and any save(saved, _, _, _) returned _ { saved == batch_folder(folder, batch_count + 1) }
+  }
+}
+
 // It takes the lock before it looks at the folder.
 claim before count_batches(folder, _) {
   any io.lock(path, _, _) returned _ { path == lock_path(folder) }
@@ -86,6 +120,12 @@ claim never uses files except [files.read, io.lock, io.save, save]
 
 spec fn is_text_of(path: Path, text: Str) -> Bool {
   any io.read_text(from, _) returned contents { from == path and contents == text }
+}
+
+spec fn is_listed(folder: Path, number: Int) -> Bool {
+  any io.list_names(listed) returned names {
+    listed == folder and any name in names { name.bytes == zero_padded(number, 4) }
+  }
 }
 
 type Failure = bad_input(Text) | not_saved(Text)
@@ -131,6 +171,16 @@ fn latest_path(folder: Path) -> Path { "{folder}/{latest_file}" }
 
 // Returns none only if there's no such name. A link that leads to nothing can't be read.
 fn read_latest(folder: Path) -> BatchNumber? {
+  claim if succeeds {
+    if result is none {
+      any io.exists(path) returned false { path == latest_path(folder) }
+    } else {
+      any io.read_text(path, _) returned text {
+        path == latest_path(folder) and result == layout.parse_latest(text)
+      }
+    }
+  }
+
   path = latest_path(folder)
   advice = "Restore it, or write the newest batch's number in it"
   text = {
@@ -216,6 +266,7 @@ fn read_checksum(path: Path) -> Text? {
 // What a run keeps of the earlier batches.
 type History { ledger: Ledger, chain: Chain, newest_date: Date?, batches: ProofOnly<List<Batch>> }
   claim @ledger.is_for(@batches)
+  claim @newest_date == @batches.last()?.date
 
 fn batch_folder(folder: Path, number: Int) -> Path { "{folder}/{batch_name(number)}" }
 
@@ -255,6 +306,7 @@ fn load_history(folder: Path, batch_count: Size) -> History {
   spec var batches = List<Batch>()
   for done in 0..batch_count {
     invariant batches.size == done and earlier.is_for(batches)
+    invariant newest_date == batches.last()?.date
 
     number = done + 1
     (text, batch) = read_batch(folder, number)
@@ -292,6 +344,8 @@ fn summary(name: Str, outcome: Outcome) -> Text {
 }
 
 fn run(options: Options) {
+  claim if succeeds { save returned _ and io.save returned _ }
+
   originals = load(options.originals.path(), text => sheets.read_originals(text))
   requests = load_requests(options.requests.path())
   days = load_calendar(options.calendar.path(), options.date.year)
@@ -328,7 +382,7 @@ fn run(options: Options) {
   }
 
   // This comes second, since a crash may leave latest.txt behind the batches but never ahead.
-  io.save(latest_path(folder), "{name}\n") catch e {
+  io.save(latest_path(folder), layout.latest_line(batch_count + 1)) catch e {
     fail Failure.not_saved(
       "batch {name} was saved, but its number wasn't: {e.unquoted()}. "
         + "Keep the batch in the folder, and make sure that the next run can write {latest_file}"
