@@ -703,6 +703,37 @@ test "a full disk is reported, and the next run makes the batch" with scenarios 
   })
 }
 
+test "a lost batch is withdrawn, and the next one waits for sound inputs" with scenarios {
+  with_tool(() => {
+    write_file(
+      "originals",
+      """
+        trace,date,direction,routing,account,name,amount
+        011000010000001,2027-01-05,debit,011000015,12345,Ann Lee,100.00
+        011000010000002,2027-01-06,credit,021000021,67890,Bo Diaz,250.00
+        """,
+    )
+    write_file("first", "id,trace,amount\nR1,011000010000001,30.00\nR2,011000010000002,\n")
+    write_file("second", "id,trace,amount\nR1,011000010000001,30.00\nR3,011000010000001,70.00")
+    write_file("cut.csv", "id,trace,amount\nR3,011000010000001,")
+    write_file("last-year", "date,kind\n2026-11-26,holiday\n2026-12-25,holiday\n")
+    write_file("no-holidays", "date,kind\n2027-01-04,business\n")
+    write_file("sent/latest.txt", "0001\n")
+
+    expect stop_message(command("first", "2027-01-07")).contains("0001")
+    expect run_command(command("first", "2027-01-07") + " --withdrawn 1").stdout
+      == "batch 0001: 2 reversed, 0 rejected, debits 250.00, credits 30.00\n"
+
+    expect stop_message(command("second", "2027-01-07") + " --withdrawn 1").contains("withdrawn")
+    expect stop_message(command("second", "2027-01-06")).contains("2027-01-07")
+    expect stop_message("originals second last-year sent --date 2027-01-18 --window 10")
+      .contains("2027")
+    expect stop_message(command("cut.csv", "2027-01-07")).contains("cut.csv")
+    expect run_command("originals second no-holidays sent --date 2027-01-07").stdout
+      == "batch 0002: 1 reversed, 1 rejected, debits 0.00, credits 70.00\n"
+  })
+}
+
 // Each step is a run, and whether staff first withdraw the newest batch.
 fn compare_with_model(entries: [Entry], steps: [(Run, Bool)]) {
   with_tool(() => {
