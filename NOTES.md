@@ -1,11 +1,9 @@
 # Notes
 
 ## Open questions
-SPEC.md is silent on these, so each has a decision that the owner may want to change.
-- **How long is the window?** Five business days, as in the US ACH rules, unless the caller gives another length. One length applies to a whole batch.
-- **Does the bank need a particular file format?** None is named, so the inputs are CSV and the batch is JSON. It isn't a NACHA file.
-- **Are trace numbers ever reused?** They're taken to be unique for good. If a new original has the trace number of one that an earlier batch reversed, that reversal counts against it. This can reject a fair request, as `fully_reversed` or `larger_than_remainder`, but can't reverse too much.
-- **Do requests have ids?** Each one has to. Otherwise a partial reversal that was submitted twice would look like two fair requests.
+Each of these has a decision that the owner may want to change.
+- **Should a longer `--window` be able to reopen a closed window?** It can, even on the same date. Each run's window is taken on trust, and batches don't record theirs.
+- **Is a requests file cut short if it ends in a comma and a space?** No, only a comma with nothing after it counts. So a file that's written as `R1, 1, 30.00`, and is cut just after the last space, still asks for the whole original.
 
 ## Rules that must always hold
 1. Each reversal pairs with exactly one original. A request that matches none, or several, is rejected.
@@ -21,6 +19,8 @@ SPEC.md is silent on these, so each has a decision that the owner may want to ch
 ## Other rules
 - Requests are taken in the order of their file. One that doesn't fit in what's left is rejected whole, and never reduced.
 - A blank amount means the whole original, so it's rejected once part of that has been reversed.
+- One window length applies to a whole batch.
+- Trace numbers are taken never to be reused. If a new original has the trace number of one that an earlier batch reversed, that reversal counts against it.
 - The id of a rejected request may be used again, so that the request can be corrected.
 - Trace numbers and ids are compared as text, without the spaces around them. So 007 isn't 7. One that has a no-break space, a line break or an invisible character stops the run, and so does an id that still has the report's ' on it.
 - Originals that share a trace number are all unusable, even if they're identical or only one is in the window.
@@ -31,6 +31,6 @@ SPEC.md is silent on these, so each has a decision that the owner may want to ch
 - At the top of the batch folder, any name that's all digits is taken for a batch. So a subfolder called 2026 stops the run, as a gap in the numbers does. The message names it, and the first batch that isn't there.
 - A run stops at anything in the batch folder that may be a misplaced batch: a `batch.json` at any depth other than those of the numbered batches, or a name that starts with the number that the run would take, such as 0002.zip or archive/0002.zip. In a subfolder, a .csv file or a longer number doesn't count.
 - A run also stops at a subfolder that it can't look into, and at a link that leads out of the batch folder. Other files and folders are ignored.
-- The number in `latest.txt` needs no leading zeros, and may have spaces or line breaks around it. 0 isn't a batch's number, so it stops the run, and so does a `latest.txt` that's a link to nothing.
+- The number in `latest.txt` needs no leading zeros, and may have spaces or line breaks around it. 0 isn't a batch's number, so it stops the run, and so does a `latest.txt` that's a link to nothing. A run never writes it through a link, and exits 3 instead.
 - A run that accepts no request still saves a batch, with no records.
 - The report puts a ' before any id or trace number that a spreadsheet might change or run as a formula. That includes all that have a digit, except plain numbers of up to 11 digits.

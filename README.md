@@ -34,8 +34,14 @@ Each file is CSV, with these columns named in its first row. Dates are written a
 
 `checksum.txt` is the SHA-256 of every `batch.json` up to this one, joined in order, so the newest should match `cat tmp/sent/*/batch.json | sha256sum`. It catches accidents, and not someone who also rewrites the checksums. The first release saved none, so a folder with any of its batches no longer opens.
 
+### What can still pass unnoticed
+- **An older copy of the whole folder.** The reversals of the batches that it lacks can be sent again.
+- **A folder that loses `latest.txt` with its newest batch,** or loses that batch while the file is absent or behind. That batch's reversals can be sent again.
+- **An incomplete year of holidays.** One row in the year is enough, so a batch can be dated on a holiday that isn't listed.
+- **A cut elsewhere in a file.** Whole rows can be lost, and 30.00 can become 3.
+
 ## The library
-It's in src/reversals/, and touches no files. Start with `build`, in builder.stet. To make an `Original` or a `Request` from outside text, check it with `InputTrace.of` and `InputId.of`.
+It's in src/reversals/, and touches no files. Start with `build`, in builder.stet. To make an `Original` or a `Request` from outside text, check it with `InputTrace.of` and `InputId.of`. The checks on the folder, the order of dates, the calendar's year and a cut in the requests are the command's. For the last two, a caller can use `sheets.lists_year` and `sheets.ends_before_amount`.
 
 ```stet
 import time { Date }
@@ -80,14 +86,18 @@ Of the command, whenever it builds a batch:
 - What's already been reversed comes from the `batch.json` of every numbered batch in the folder, and from nothing else.
 - The folder and its subfolders have no other `batch.json`, and no name that starts with the next batch's number. In a subfolder, a CSV file or a longer number is allowed.
 - It saves at most once, under the next number. What it saves is the batch that was built, and the report of that batch's rejections.
+- If `latest.txt` names a batch that isn't in the folder, it saves only if `--withdrawn` gives that number, and then under that number.
+- The batch that it saves isn't dated before the one that it follows.
+- It writes `latest.txt` only after the batch is saved, and for that batch's number. A run that succeeds has done both.
 
-Those proofs start from the options and rows as they were parsed, and from what the disk returned. They stop at the call that writes the files, and don't say that a run gets that far.
+Those proofs start from the options, the rows and `latest.txt` as they were parsed, and from what the disk returned. They stop at the calls that write the files, and don't say that a run gets that far.
 
 **Checked at run time:** the control totals and the checksum of each earlier batch, as it's read. Nothing checks an earlier `rejected.csv`, since no run reads it.
 
 **Only tested:**
-- Parsing the command line and the CSV files, the default window, and the text of the report and the summary.
+- Parsing the command line, the CSV files and `latest.txt`, the default window, and the text of `latest.txt`, the report, the summary and the messages.
+- That a run stops at a calendar with no row in its year, at requests that are cut short, at a missing checksum, and at a `--withdrawn` that isn't allowed.
 - Working out and comparing checksums, how the folder's paths are spelled and its numbered names counted, that the listing skips only unfinished saves, and that a link out of the folder stops the run.
-- That a valid run saves its batch, that two runs take turns, and that a crash leaves a whole batch or none.
+- That a valid run saves its batch, that two runs take turns, and that a crash leaves a whole batch or none, and a whole `latest.txt` that hasn't moved on to an unsaved batch.
 
-One test compares generated series of runs, each with its own date, window, calendar and requests, with a separate model of the whole command, in src/model.tests.
+Two tests compare generated series of runs and withdrawals, each run with its own date, window, calendar and requests, with a separate model of the whole command, in src/model.tests.

@@ -11,6 +11,8 @@ Tried on the built program: odd amounts, dates, headers and ids; files that were
 README.md also called it proved that a batch reads back the same, but a reader that dropped every record met all the claims. That's now proved.
 
 ### For the owner to decide
+The owner has since decided these. README.md and NOTES.md say what holds today.
+
 Each of these was tried, and can send money that shouldn't be sent. They're worst first.
 
 | What was tried | What happened | The alternative |
