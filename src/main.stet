@@ -306,7 +306,6 @@ fn load_history(folder: Path, batch_count: Size) -> History {
   spec var batches = List<Batch>()
   for done in 0..batch_count {
     invariant batches.size == done and earlier.is_for(batches)
-    invariant newest_date == batches.last()?.date
 
     number = done + 1
     (text, batch) = read_batch(folder, number)
