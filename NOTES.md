@@ -2,8 +2,7 @@
 
 ## Open questions
 Each of these has a decision that the owner may want to change.
-- **Should a longer `--window` be able to reopen a closed window?** It can, even on the same date. Each run's window is taken on trust, and batches don't record theirs.
-- **Is a requests file cut short if it ends in a comma and a space?** No, only a comma with nothing after it counts. So a file that's written as `R1, 1, 30.00`, and is cut just after the last space, still asks for the whole original.
+- **May a `company_id` start with a space?** No. Every cell of every input loses the spaces and tabs around it, even in quotes, so a space and nine digits is too short and stops the run. Some banks issue such ids. For the same reason, ` checking` counts as exactly `checking`.
 
 ## Rules that must always hold
 1. Each reversal pairs with exactly one original. A request that matches none, or several, is rejected.
@@ -15,11 +14,15 @@ Each of these has a decision that the owner may want to change.
 7. While `latest.txt` names a batch that's missing, no run saves a batch, unless it's told that this very batch was withdrawn.
 8. A crash never damages `latest.txt`, or moves it on to a batch that wasn't saved.
 9. A new batch is never dated before the one that it follows.
+10. A bank file carries each of its batch's records exactly once, with its routing number, account, direction and amount intact, and no others. Its totals are true.
+11. Every line of a bank file is 94 printable ASCII characters, whatever the input.
+12. With `--ach`, no record is saved without its bank file, even after a crash.
 
 ## Other rules
 - Requests are taken in the order of their file. One that doesn't fit in what's left is rejected whole, and never reduced.
 - A blank amount means the whole original, so it's rejected once part of that has been reversed.
-- One window length applies to a whole batch.
+- One window length applies to a whole batch. Batches don't record theirs, so a longer `--window` may reopen a window that had closed.
+- Requests that end in the amount's comma, with nothing after it but spaces or tabs, count as cut short.
 - Trace numbers are taken never to be reused. If a new original has the trace number of one that an earlier batch reversed, that reversal counts against it.
 - The id of a rejected request may be used again, so that the request can be corrected.
 - Trace numbers and ids are compared as text, without the spaces around them. So 007 isn't 7. One that has a no-break space, a line break or an invisible character stops the run, and so does an id that still has the report's ' on it.
@@ -34,3 +37,6 @@ Each of these has a decision that the owner may want to change.
 - The number in `latest.txt` needs no leading zeros, and may have spaces or line breaks around it. 0 isn't a batch's number, so it stops the run, and so does a `latest.txt` that's a link to nothing. A run never writes it through a link, and exits 3 instead.
 - A run that accepts no request still saves a batch, with no records.
 - The report puts a ' before any id or trace number that a spreadsheet might change or run as a formula. That includes all that have a digit, except plain numbers of up to 11 digits.
+- With `--ach`, a blank `account_type` or `class` only rejects the requests for that original. A blank `routing` or `account` is a row that can't be read.
+- A batch with no records takes a place among those of its date, so it uses up a modifier. It needs no bank file, so it's saved even when the modifiers have run out.
+- In a name, the marks that are dropped are those of all three Unicode categories, Mn, Mc and Me. Each other character of the NFD form that isn't printable ASCII becomes one `?`, and the name is cut after that.
