@@ -24,7 +24,7 @@ Each file is CSV, with these columns named in its first row. Dates are written a
 | File | Columns |
 |-|-|
 | Originals | `trace`, `date` (when it settled), `direction` (`debit` or `credit`), `routing`, `account`, `name`, `amount` |
-| Requests | `id` (your own, and never reused), `trace`, `amount` (blank for the original's whole amount). If the file would end in the comma before a blank amount, it needs a line break, or the run takes it to be cut short |
+| Requests | `id` (your own, and never reused), `trace`, `amount` (blank for the original's whole amount). If the file would end in the comma before a blank amount, or in spaces or tabs after that comma, it needs a line break, or the run takes it to be cut short |
 | Calendar | `date`, `kind` (`holiday` or `business`). A weekday that isn't listed is a business day. It needs a row, of either kind, in the year of `--date` |
 
 ### Output

@@ -140,7 +140,7 @@ test "bad input writes nothing" with scenarios {
 
 test "requests that are cut off before an amount don't reverse the whole original" with scenarios {
   with_tool(() => {
-    write_file("cut", "id,trace,amount\nR1,1,")
+    write_file("cut", "id,trace,amount\nR1,1,{each("", " ", "\t", "  \t ")}")
     expect stop_message(command("cut"))
       == "reversals: cut: it ends just before an amount, so it may have been cut short. "
         + "Get the whole file, or if that amount is meant to be blank, add a line break\n"
@@ -150,6 +150,7 @@ test "requests that are cut off before an amount don't reverse the whole origina
 test "wherever the requests are cut, no more is reversed than they asked for" with scenarios {
   whole = each(
     "id,trace,amount\nR1,1,30\n",
+    "id, trace, amount\nR1, 1, \t30\n",
     "amount,id,trace\n30,R1,1\n",
     "id,trace,amount,memo\nR1,1,30,rent\n",
     "\u{feff}\r\ntrace,id,\"amount\"\r\n1,R1,\"30\"\r\n",
@@ -172,6 +173,9 @@ test "only a blank amount at the very end needs a line break" with scenarios {
   (text, credits) = each(
     ("id,trace,amount\nR1,1,\n", "100.00"),
     ("id,trace,amount\r\nR1,1,\r\n", "100.00"),
+    ("id, trace, amount\nR1, 1, \n", "100.00"),
+    ("id, trace, amount, memo\nR1, 1, , ", "100.00"),
+    ("id, trace, amount\nR1, 1, 30 ", "30.00"),
     ("id,trace,amount\nR1,1,\"\"", "100.00"),
     ("amount,id,trace\n,R1,1", "100.00"),
     ("id,trace,amount,memo\nR1,1,,", "100.00"),

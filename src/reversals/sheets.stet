@@ -22,10 +22,11 @@ pub fn read_originals(text: Str) -> Originals {
 
 pub fn read_requests(text: Str) -> List<Request> { read_rows<Request>(text) }
 
-// Says whether a requests file ends in a comma that opens its last amount. That may be a file that
-// was cut short, which `read_requests` would take to ask for the whole original.
+// Says whether a requests file ends in a comma that opens its last amount, and then at most spaces
+// and tabs. That may be a file that was cut short, which `read_requests` would take to ask for the
+// whole original.
 pub fn ends_before_amount(text: Str) -> Bool {
-  if not text.ends_with(",") { return false }
+  if not text.trim_end_chars(cell_padding).ends_with(",") { return false }
   columns = csv.named_reader(text, ',').names
   columns.last() is some(name) and name.trim_chars(cell_padding) == "amount"
 }
