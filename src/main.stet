@@ -36,7 +36,7 @@ Options is cli.Cli {
 }
 
 // The library is given what the command line names: the three files, the date and the window.
-claim before builder.build(originals, requests, window, _) {
+claim before builder.build(originals, requests, window, _, _) {
   any cli.read<Options> returned options {
     window.batch_date == options.date
       and window.length == options.window
@@ -53,7 +53,7 @@ claim before builder.build(originals, requests, window, _) {
 }
 
 // Its ledger is that of all the numbered batches in FOLDER, which holds no stray.
-claim before builder.build(_, _, _, earlier) {
+claim before builder.build(_, _, _, earlier, _) {
   any cli.read<Options> returned options {
     any load_history(folder, batch_count) returned history {
       folder == options.folder.path()

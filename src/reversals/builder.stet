@@ -1,4 +1,5 @@
 // Builds a batch from a list of requests. This is where a user of the library starts.
+import ./ach { Delivery }
 import ./batch { Batch, cents }
 import ./calendar { Window }
 import ./entries { Direction, Original, Request, Reversal }
@@ -16,6 +17,7 @@ pub fn build(
   requests: [Request],
   window: Window,
   earlier: Ledger,
+  delivery: Delivery = :by_hand,
 ) -> Outcome {
   // It only fails if the amounts are so large that a control total could overflow.
   claim if are_ordinary(originals.all, requests.size) { succeeds }
@@ -48,13 +50,13 @@ pub fn build(
   }
 
   claim if succeeds {
-    are_justified(result.rejections, result.batch.records, originals.all, window, earlier)
+    are_justified(result.rejections, result.batch.records, originals.all, window, earlier, delivery)
   }
 
   // Each row gets one answer, in order, which depends only on what was carried out before it.
   claim if succeeds {
     are_answered_in_turn(
-      requests, result.batch.records, result.rejections, originals.all, window, earlier,
+      requests, result.batch.records, result.rejections, originals.all, window, earlier, delivery,
     )
   }
 
@@ -79,7 +81,7 @@ pub fn build(
 
     invariant records.size + rejections.size == done
     invariant are_answered(requests[..done], records, rejections, originals.all, window)
-    invariant are_justified(rejections, records, originals.all, window, earlier)
+    invariant are_justified(rejections, records, originals.all, window, earlier, delivery)
     invariant are_answered_in_turn(
       requests[..done],
       records,
@@ -87,9 +89,10 @@ pub fn build(
       originals.all,
       window,
       earlier,
+      delivery,
     )
 
-    match review.review(request, originals, window, so_far) {
+    match review.review(request, originals, window, so_far, delivery) {
       :accepted(record) => {
         so_far.add(record)
         records.push(record)
@@ -110,17 +113,18 @@ pub proof fn is_safe_after(
   requests: [Request],
   window: Window,
   earlier: Ledger,
+  delivery: Delivery,
 ) {
   require earlier.is_for(sent)
 
-  claim if build(originals, requests, window, earlier) returns outcome {
+  claim if build(originals, requests, window, earlier, delivery) returns outcome {
     every original in originals.all {
       reversed_in(sent + [outcome.batch], original.trace)
         <= max(original.amount.units, reversed_in(sent, original.trace))
     }
   }
 
-  claim if build(originals, requests, window, earlier) returns outcome {
+  claim if build(originals, requests, window, earlier, delivery) returns outcome {
     every record in outcome.batch.records { not is_carried_out_in(sent, record.request) }
   }
 }
@@ -179,12 +183,14 @@ spec fn are_justified(
   originals: [Original],
   window: Window,
   earlier: Ledger,
+  delivery: Delivery,
 ) -> Bool {
   every rejection in rejections {
     rejection.reason.applies(
       rejection.request,
       originals,
       window,
+      delivery,
       is_used(rejection.request.id, earlier, records),
       total_reversed(rejection.request.trace, earlier, records),
     )
@@ -200,6 +206,7 @@ spec fn are_answered_in_turn(
   originals: [Original],
   window: Window,
   earlier: Ledger,
+  delivery: Delivery,
 ) -> Bool {
   request = requests.last() else return records.is_empty() and rejections.is_empty()
   before = requests[..requests.size - 1]
@@ -207,15 +214,15 @@ spec fn are_answered_in_turn(
   if records.last() is some(record) {
     rest = records[..records.size - 1]
     if carries_out(record, request, originals, window)
-        and is_due(none, request, rest, originals, window, earlier)
-        and are_answered_in_turn(before, rest, rejections, originals, window, earlier) {
+        and is_due(none, request, rest, originals, window, earlier, delivery)
+        and are_answered_in_turn(before, rest, rejections, originals, window, earlier, delivery) {
       return true
     }
   }
 
   rejection = rejections.last() else return false
   rejection.request == request
-    and is_due(rejection.reason, request, records, originals, window, earlier)
+    and is_due(rejection.reason, request, records, originals, window, earlier, delivery)
     and are_answered_in_turn(
       before,
       records,
@@ -223,6 +230,7 @@ spec fn are_answered_in_turn(
       originals,
       window,
       earlier,
+      delivery,
     )
 }
 
@@ -234,10 +242,11 @@ spec fn is_due(
   originals: [Original],
   window: Window,
   earlier: Ledger,
+  delivery: Delivery,
 ) -> Bool {
   is_repeat = is_used(request.id, earlier, records)
   cents_reversed = total_reversed(request.trace, earlier, records)
-  is_first_reason(reason, request, originals, window, is_repeat, cents_reversed)
+  is_first_reason(reason, request, originals, window, delivery, is_repeat, cents_reversed)
 }
 
 // The ledger `so_far` holds the earlier batches and these records.

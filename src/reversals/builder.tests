@@ -1,7 +1,7 @@
 import ./batch { ControlTotals, TotalTooLarge }
 import ./calendar { Calendar }
 import ./entries { Direction, InputId, Money }
-import ./samples { january, original }
+import ./samples { ach_original, january, original }
 
 fn monday_window() -> Window {
   Window.new(Calendar.new([]), january(11), 5) else panic("that's a Monday")
@@ -50,6 +50,15 @@ test "an original that has shrunk since it was reversed accepts no more" {
   request = Request { id: "b", trace: "1", amount: 1 }
   outcome = build(Originals.new([original("1", 50)]), [request], monday_window(), earlier)
   expect outcome.rejections == [Rejection { request, reason: :fully_reversed }]
+}
+
+test "a request that ACH can't carry uses up neither its id nor any money" {
+  large = ach_original(1, 100_000_000)
+  whole = Request { id: "a", trace: large.trace }
+  requests = [whole, Request { ..whole, amount: 99_999_999.99 }]
+  outcome = build(Originals.new([large]), requests, monday_window(), Ledger.new(), :by_ach)
+  expect outcome.rejections == [Rejection { request: whole, reason: :amount_too_large }]
+  expect outcome.batch.records == [large.reversal("a", 99_999_999.99)]
 }
 
 test "no batch is built if its total would be too large" {

@@ -2,6 +2,7 @@
 import csv { Csv }
 import time { Date }
 import unicode
+import ./ach { AccountType, EntryClass }
 
 pub type Money = Decimal(2)
 pub type Amount = Money where it > 0, "must be more than zero"
@@ -38,9 +39,13 @@ pub data Original {
   account: Code,
   name: Text,
   amount: Amount,
+
+  // Only a bank file needs these. Each is none if it wasn't given, or isn't one that ACH knows.
+  account_type: AccountType? = none,
+  class: EntryClass? = none,
 }
 
-pub Original is Csv
+pub Original is Csv { skip account_type, class }
 
 // A request with no amount is for the original's whole amount.
 pub data Request { id: InputId, trace: InputTrace, amount: Money? = none }

@@ -1,4 +1,5 @@
 // Decides whether one request may be carried out.
+import ./ach { Delivery }
 import ./calendar { Window }
 import ./entries { Amount, Original, Request, Reversal }
 import ./ledger { Ledger, reversed }
@@ -15,6 +16,13 @@ pub table Reason        | explanation: Str {
   larger_than_original  | "the amount is larger than the original"
   fully_reversed        | "the original is already fully reversed"
   larger_than_remainder | "the amount is larger than what's left of the original"
+
+  // These only apply to a batch that goes by ACH.
+  bad_trace             | "the trace number isn't 15 digits"
+  bad_routing           | "the routing number isn't nine digits with a correct check digit"
+  bad_account           | "the account is over 17 characters or not printable ASCII, or its type isn't checking or savings"
+  bad_class             | "the class isn't CCD, PPD, TEL or WEB"
+  amount_too_large      | "the amount is more than 99999999.99, which is the most that a bank file can hold"
 }
 
 pub type Verdict = accepted(Reversal) | rejected(Reason)
@@ -53,6 +61,7 @@ pub spec fn Reason.applies(
   request: Request,
   originals: [Original],
   window: Window,
+  delivery: Delivery,
   is_repeat: Bool,
   cents_reversed: Int,
 ) -> Bool {
@@ -62,7 +71,7 @@ pub spec fn Reason.applies(
     :several_originals => occurrences(originals, request.trace) > 1
     else => any original in originals {
       original.trace == request.trace
-        and @applies_to(original, cents_asked(request, original), window, cents_reversed)
+        and @applies_to(original, cents_asked(request, original), window, delivery, cents_reversed)
     }
   }
 }
@@ -72,6 +81,7 @@ spec fn Reason.applies_to(
   original: Original,
   asked: Int,
   window: Window,
+  delivery: Delivery,
   cents_reversed: Int,
 ) -> Bool {
   match self {
@@ -81,6 +91,12 @@ spec fn Reason.applies_to(
     :larger_than_original => asked > original.amount.units
     :fully_reversed => cents_reversed >= original.amount.units
     :larger_than_remainder => cents_reversed + asked > original.amount.units
+    :bad_trace => delivery is :by_ach and not ach.is_valid_trace(original.trace)
+    :bad_routing => delivery is :by_ach and not ach.is_valid_routing(original.routing)
+    :bad_account => delivery is :by_ach
+      and (not ach.is_valid_account(original.account) or original.account_type is none)
+    :bad_class => delivery is :by_ach and original.class is none
+    :amount_too_large => delivery is :by_ach and asked > 99_999_999_99
     :repeated_request | :no_original | :several_originals => false
   }
 }
@@ -91,20 +107,27 @@ pub spec fn is_first_reason(
   request: Request,
   originals: [Original],
   window: Window,
+  delivery: Delivery,
   is_repeat: Bool,
   cents_reversed: Int,
 ) -> Bool {
   (if reason is some(given) {
-    given.applies(request, originals, window, is_repeat, cents_reversed)
+    given.applies(request, originals, window, delivery, is_repeat, cents_reversed)
   })
     and every other: Reason {
-      if other.applies(request, originals, window, is_repeat, cents_reversed) {
+      if other.applies(request, originals, window, delivery, is_repeat, cents_reversed) {
         reason is some(first) and Int(first) <= Int(other)
       }
     }
 }
 
-pub fn review(request: Request, originals: Originals, window: Window, ledger: Ledger) -> Verdict {
+pub fn review(
+  request: Request,
+  originals: Originals,
+  window: Window,
+  ledger: Ledger,
+  delivery: Delivery = :by_hand,
+) -> Verdict {
   spec is_repeat = ledger.reversals.has(request.id)
   spec so_far = reversed(ledger.reversals, request.trace)
 
@@ -119,12 +142,14 @@ pub fn review(request: Request, originals: Originals, window: Window, ledger: Le
   }
 
   claim if result is :rejected(reason) {
-    reason.applies(request, originals.all, window, is_repeat, so_far)
+    reason.applies(request, originals.all, window, delivery, is_repeat, so_far)
   }
 
   claim match result {
-    :accepted(_) => is_first_reason(none, request, originals.all, window, is_repeat, so_far)
-    :rejected(reason) => is_first_reason(reason, request, originals.all, window, is_repeat, so_far)
+    :accepted(_) =>
+      is_first_reason(none, request, originals.all, window, delivery, is_repeat, so_far)
+    :rejected(reason) =>
+      is_first_reason(reason, request, originals.all, window, delivery, is_repeat, so_far)
   }
 
   if ledger.has(request.id) { return :rejected(:repeated_request) }
@@ -147,6 +172,17 @@ pub fn review(request: Request, originals: Originals, window: Window, ledger: Le
   cents_left = i128(found.amount.units) - ledger.cents_reversed(found.trace)
   if cents_left <= 0 { return :rejected(:fully_reversed) }
   if amount.units > cents_left { return :rejected(:larger_than_remainder) }
+
+  if delivery is :by_ach {
+    if not ach.is_trace(found.trace) { return :rejected(:bad_trace) }
+    if not ach.is_routing(found.routing) { return :rejected(:bad_routing) }
+    if not ach.is_account(found.account) or found.account_type is none {
+      return :rejected(:bad_account)
+    }
+
+    if found.class is none { return :rejected(:bad_class) }
+    if amount.units > ach.max_cents { return :rejected(:amount_too_large) }
+  }
 
   :accepted(found.reversal(request.id, amount))
 }

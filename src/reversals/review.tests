@@ -1,6 +1,6 @@
 import ./calendar { Calendar }
 import ./entries { Money, Trace }
-import ./samples { january, original }
+import ./samples { ach_original, january, original }
 
 // Reviews a request on Monday the 11th, after 60.00 of "part" and all of "done" were reversed.
 fn verdict(trace: Trace, amount: Money?, id: Text = "new") -> Verdict {
@@ -50,4 +50,56 @@ test "the amount has to be positive, and no more than what's left" {
 
 test "a request that was carried out can't be repeated, even if there's enough left" {
   expect verdict(each("part", "fresh"), 1, id: "R1") == :rejected(:repeated_request)
+}
+
+// Returns the reason, if there is one, to reject the first request for this original.
+fn reason_for(only: Original, delivery: Delivery, amount: Money? = none) -> Reason? {
+  window = Window.new(Calendar.new([]), january(11), 5) else panic("that's a Monday")
+  request = Request { id: "new", trace: only.trace, amount }
+  match review(request, Originals.new([only]), window, Ledger.new(), delivery) {
+    :accepted(_) => none
+    :rejected(reason) => reason
+  }
+}
+
+test "by ACH, the first fault in an original is the reason, and by hand none of them matters" {
+  var faulty = ach_original(1, 100)
+  var reasons = List<Reason>()
+  if each(true, false) {
+    faulty.trace = "1"
+    reasons.push(:bad_trace)
+  }
+
+  if each(true, false) {
+    faulty.routing = "011000016"
+    reasons.push(:bad_routing)
+  }
+
+  if each(true, false) {
+    faulty.account = "ü"
+    reasons.push(:bad_account)
+  }
+
+  if each(true, false) {
+    faulty.account_type = none
+    reasons.push(:bad_account)
+  }
+
+  if each(true, false) {
+    faulty.class = none
+    reasons.push(:bad_class)
+  }
+
+  if each(true, false) {
+    faulty.amount = 100_000_000
+    reasons.push(:amount_too_large)
+  }
+
+  expect reason_for(faulty, :by_ach) == reasons.first()
+  expect reason_for(faulty, :by_ach, amount: 100_000_000.01) == :larger_than_original
+  expect reason_for(faulty, :by_hand) is none
+}
+
+test "the limit on an amount is for the reversal, and not its original" {
+  expect reason_for(ach_original(1, 100_000_000), :by_ach, amount: 99_999_999.99) is none
 }

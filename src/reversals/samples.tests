@@ -21,3 +21,12 @@ pub fn original(
     amount,
   }
 }
+
+// An original that a bank file can carry. Its trace number is `number`, padded to 15 digits.
+pub fn ach_original(number: Int, amount: Amount, direction: Direction = :debit) -> Original {
+  Original {
+    ..original(number.zero_pad(15), amount, direction),
+    account_type: :checking,
+    class: :ppd,
+  }
+}

@@ -1,0 +1,61 @@
+// What the ACH network accepts in an entry. A bank takes its entries in a NACHA file.
+
+// How a batch gets to the bank. Staff can key in entries that a file couldn't hold.
+pub type Delivery = by_hand | by_ach
+
+pub type AccountType = checking | savings
+
+// These are in alphabetical order, which is that of a bank file's sections.
+pub table EntryClass | code: Str {
+  ccd                | "CCD"
+  ppd                | "PPD"
+  tel                | "TEL"
+  web                | "WEB"
+}
+
+pub fn EntryClass.from_code(code: Str) -> EntryClass? {
+  EntryClass.all.first_where(class => class.code == code)
+}
+
+pub const max_cents = 9_999_999_999
+
+pub fn is_printable(text: Str) -> Bool { text.bytes.all(byte => ' ' <= byte <= '~') }
+
+fn is_digits(text: Str, count: Int) -> Bool {
+  text.size == count and text.bytes.all(byte => byte.is_digit())
+}
+
+pub fn is_trace(text: Str) -> Bool { is_digits(text, 15) }
+
+pub fn is_routing(text: Str) -> Bool {
+  if not is_digits(text, 9) { return false }
+  var sum = 0
+  for at, weight in [3, 7, 1, 3, 7, 1, 3, 7, 1] { sum += weight * Int(text[at] - '0') }
+  sum % 10 == 0
+}
+
+pub fn is_account(text: Str) -> Bool { text.size <= 17 and is_printable(text) }
+
+// The same rules, for claims.
+pub spec fn are_printable(bytes: [u8]) -> Bool {
+  every byte in bytes { 32 <= byte <= 126 }
+}
+
+pub spec fn are_digits(bytes: [u8]) -> Bool {
+  every byte in bytes { '0' <= byte <= '9' }
+}
+
+pub spec fn is_valid_trace(trace: [u8]) -> Bool { trace.size == 15 and are_digits(trace) }
+
+pub spec fn is_valid_routing(routing: [u8]) -> Bool {
+  if routing.size != 9 or not are_digits(routing) { return false }
+  digits = routing.map(byte => byte - 48)
+  threes = digits[0] + digits[3] + digits[6]
+  sevens = digits[1] + digits[4] + digits[7]
+  ones = digits[2] + digits[5] + digits[8]
+  (3 * threes + 7 * sevens + ones) % 10 == 0
+}
+
+pub spec fn is_valid_account(account: [u8]) -> Bool {
+  account.size <= 17 and are_printable(account)
+}
