@@ -1,4 +1,5 @@
 // What the ACH network accepts in an entry. A bank takes its entries in a NACHA file.
+import csv { Csv }
 
 // How a batch gets to the bank. Staff can key in entries that a file couldn't hold.
 pub type Delivery = by_hand | by_ach
@@ -36,7 +37,23 @@ pub fn is_routing(text: Str) -> Bool {
 
 pub fn is_account(text: Str) -> Bool { text.size <= 17 and is_printable(text) }
 
-// The same rules, for claims.
+pub type Routing = Text where is_routing(it), "isn't a valid routing number"
+pub type Printable = Text where is_printable(it), "must be printable ASCII"
+pub type BankName = Printable where 1 <= it.size <= 23, "must be 1 to 23 characters"
+pub type CompanyName = Printable where 1 <= it.size <= 16, "must be 1 to 16 characters"
+pub type CompanyId = Printable where it.size == 10, "must be exactly 10 characters"
+
+// The company that sends a file, and the bank that takes it.
+pub data Sender {
+  bank_routing: Routing,
+  bank_name: BankName,
+  company_name: CompanyName,
+  company_id: CompanyId,
+}
+
+pub Sender is Csv
+
+// The rules for an entry, as claims state them.
 pub spec fn are_printable(bytes: [u8]) -> Bool {
   every byte in bytes { 32 <= byte <= 126 }
 }

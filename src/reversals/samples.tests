@@ -1,5 +1,6 @@
 // Values that several modules' tests use.
 import time { Date }
+import ./ach { Sender }
 import ./entries { Amount, Direction, Original, Trace }
 
 // In January 2027, the Mondays are the 4th, 11th, 18th and 25th.
@@ -28,5 +29,14 @@ pub fn ach_original(number: Int, amount: Amount, direction: Direction = :debit) 
     ..original(number.zero_pad(15), amount, direction),
     account_type: :checking,
     class: :ppd,
+  }
+}
+
+pub fn acme() -> Sender {
+  Sender {
+    bank_routing: "011000015",
+    bank_name: "First Example Bank",
+    company_name: "Acme Payroll",
+    company_id: "1123456789",
   }
 }

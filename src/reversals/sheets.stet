@@ -1,6 +1,8 @@
-// Reads the three input files, and writes the report of rejected requests. They're all CSV.
+// Reads the input files, and writes the report of rejected requests. They're all CSV.
 import csv { Csv }
+import format { Flat }
 import time { Date }
+import ./ach { AccountType, EntryClass, Sender }
 import ./builder { Rejection }
 import ./calendar { Calendar }
 import ./entries { Original, Request }
@@ -18,6 +20,34 @@ pub fn read_originals(text: Str) -> Originals {
   claim if read_rows<Original>(text) returns rows { succeeds and result.all == rows }
 
   Originals.new(read_rows<Original>(text))
+}
+
+// The two cells may hold anything. A bad one only rejects the requests for that original.
+data AchRow { original: Flat<Original>, account_type: Text, class: Text }
+
+AchRow is Csv
+
+// Reads the originals with the two further columns that a bank file needs.
+pub fn read_ach_originals(text: Str) -> Originals {
+  Originals.new(read_rows<AchRow>(text).map(row => {
+    Original {
+      ..row.original.value,
+      account_type: AccountType.from_name(row.account_type),
+      class: EntryClass.from_code(row.class),
+    }
+  }))
+}
+
+pub data NotOneRow { rows: Size }
+
+NotOneRow is Shown {
+  fn text(self) -> LogLine { "needs exactly one row below its header, but has {@rows}" }
+}
+
+pub fn read_sender(text: Str) -> Sender {
+  rows = read_rows<Sender>(text)
+  [sender] = rows else fail NotOneRow { rows: rows.size }
+  sender
 }
 
 pub fn read_requests(text: Str) -> List<Request> { read_rows<Request>(text) }

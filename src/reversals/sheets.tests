@@ -1,6 +1,6 @@
 import unicode
 import ./entries { InputId }
-import ./samples { january, original }
+import ./samples { acme, january, original }
 
 const originals_header = "trace,date,direction,routing,account,name,amount"
 
@@ -28,6 +28,60 @@ test "a bad original fails the file, which is told by its line and column" {
   )
   message = complaint(() => { _ = read_originals("{originals_header}\n{row}\n") })
   expect message.contains("line 2") and message.contains(column)
+}
+
+test "an account type or a class that isn't spelled exactly is read as none" {
+  (type_cell, account_type): (Str, AccountType?) = each(
+    ("checking", :checking),
+    (" savings", :savings),
+    ("Checking", none),
+    ("loan", none),
+    ("", none),
+  )
+  (class_cell, class): (Str, EntryClass?) = each(("WEB", :web), ("web", none), ("", none))
+  text = "class,{originals_header},account_type\n,,,,,,,,\n"
+    + "{class_cell},7,2027-01-05,debit,011000015,007,Ann Lee,5,{type_cell}\n"
+  expect read_ach_originals(text).all == [Original { ..original("7", 5), account_type, class }]
+}
+
+test "only a bank file needs the account type and the class, even if there are no originals" {
+  (columns, missing) =
+    each(("", "account_type"), (",class", "account_type"), (",account_type", "class"))
+  text = "{originals_header}{columns}\n"
+  expect complaint(() => { _ = read_ach_originals(text) })
+    .starts_with("{missing}: there's no column")
+  expect read_originals(text).all == []
+}
+
+test "without a bank file, those two columns are ignored like any other" {
+  text = "{originals_header},account_type,class, class\n"
+    + "7,2027-01-05,debit,011000015,007,Ann Lee,5,checking,PPD,first\n"
+  expect read_originals(text).all == [original("7", 5)]
+}
+
+const sender_header = "bank_routing,bank_name,company_name,company_id"
+const acme_row = "011000015, First Example Bank, Acme Payroll, 1123456789\n"
+
+test "the sender's file has exactly one row" {
+  expect read_sender("{sender_header}\n{acme_row}") == acme()
+  rows = each(0, 2)
+  expect read_sender("{sender_header}\n{acme_row.repeat(rows)}") fails NotOneRow { rows }
+}
+
+test "the sender's names may fill their fields" {
+  sender = read_sender("{sender_header}\n011000015,{"b".repeat(23)},{"c".repeat(16)},ID 4567 90")
+  expect (sender.bank_name.size, sender.company_name.size) == (23, 16)
+}
+
+test "a bad cell in the sender's file is told by its column" {
+  (good, bad, column) = each(
+    ("011000015", each("011000016", "11000015", ""), "bank_routing"),
+    ("First Example Bank", each("", "b".repeat(24), "Crédit", "a\tb"), "bank_name"),
+    ("Acme Payroll", each("", "c".repeat(17), "Café"), "company_name"),
+    ("1123456789", each("123456789", "11234567890", "12345678é"), "company_id"),
+  )
+  text = "{sender_header}\n{acme_row.replace(good, bad)}"
+  expect complaint(() => { _ = read_sender(text) }).starts_with("{column}: ")
 }
 
 test "a request's amount may be blank, and the review judges its sign" {
