@@ -13,6 +13,8 @@ import system
 import time { Date }
 import ./checksum { Chain }
 import ./layout { BatchNumber, batch_file, batch_name, checksum_file, latest_file }
+import ./reversals/ach { Delivery, Sender }
+import ./reversals/bank_file { BankFile, Place }
 import ./reversals/batch { Batch }
 import ./reversals/builder { Outcome }
 import ./reversals/calendar { BusinessDays, Calendar, Window }
@@ -22,13 +24,14 @@ import ./reversals/sheets
 
 // Builds the next batch of reversals in FOLDER, with a report of the rejected requests.
 data Options {
-  originals: cli.File,       // the original entries, as CSV
-  requests: cli.File,        // the reversal requests, as CSV
-  calendar: cli.File,        // the holidays and business days, as CSV
-  folder: cli.File,          // holds every batch so far, and has to exist
-  date: Date,                // the business day on which the batch takes effect
+  originals: cli.File,  // the original entries, as CSV
+  requests: cli.File,  // the reversal requests, as CSV
+  calendar: cli.File,  // the holidays and business days, as CSV
+  folder: cli.File,  // holds every batch so far, and has to exist
+  date: Date,  // the business day on which the batch takes effect
   window: BusinessDays = 5,  // how many business days after its date an entry can be reversed
-  withdrawn: BatchNumber?,   // the number of the newest batch, if it was removed before it was sent
+  withdrawn: BatchNumber?,  // the number of the newest batch, if it was removed before it was sent
+  ach: cli.File?,  // the bank and the company, as CSV, to save a NACHA file with the batch
 }
 
 Options is cli.Cli {
@@ -67,7 +70,7 @@ claim before builder.build(_, _, _, earlier, _) {
 }
 
 // A run saves one batch, the one that the library built, under the next number in that folder.
-claim before save(path, batch_json, _, report) {
+claim before save(path, batch_json, _, report, _) {
   not save called
     and (any load_history(folder, batch_count) returned _ {
       path == batch_folder(folder, batch_count + 1)
@@ -79,7 +82,7 @@ claim before save(path, batch_json, _, report) {
 
 // If latest.txt names a batch that isn't in the folder, a run can only save one in its place, and
 // only if it was told that this batch was withdrawn.
-claim before save(path, _, _, _) {
+claim before save(path, _, _, _, _) {
   any cli.read<Options> returned options {
     any read_latest(folder) returned latest {
       folder == options.folder.path()
@@ -92,7 +95,7 @@ claim before save(path, _, _, _) {
 }
 
 // A batch is never dated before the one that it follows.
-claim before save(path, batch_json, _, _) {
+claim before save(path, batch_json, _, _, _) {
   any load_history(folder, batch_count) returned history {
     path == batch_folder(folder, batch_count + 1) and any builder.build returned outcome {
       json.means(batch_json, outcome.batch)
@@ -107,7 +110,7 @@ claim before io.save(path, text, durable) {
     path == latest_path(folder)
       and durable
       and text == layout.latest_line(batch_count + 1).bytes
-      and any save(saved, _, _, _) returned _ { saved == batch_folder(folder, batch_count + 1) }
+      and any save(saved, _, _, _, _) returned _ { saved == batch_folder(folder, batch_count + 1) }
   }
 }
 
@@ -264,9 +267,23 @@ fn read_checksum(path: Path) -> Text? {
 }
 
 // What a run keeps of the earlier batches.
-type History { ledger: Ledger, chain: Chain, newest_date: Date?, batches: ProofOnly<List<Batch>> }
+type History {
+  ledger: Ledger,
+  chain: Chain,
+  dates: List<Date>,
+  record_count: Size,
+  batches: ProofOnly<List<Batch>>,
+}
   claim @ledger.is_for(@batches)
-  claim @newest_date == @batches.last()?.date
+  claim @dates == @batches.map(batch => batch.date)
+  claim @record_count == @batches.sum(batch => batch.records.size)
+
+fn History.next_place(self, date: Date) -> Place {
+  Place {
+    earlier_records: @record_count,
+    earlier_that_day: @dates.count(each_date => each_date == date),
+  }
+}
 
 fn batch_folder(folder: Path, number: Int) -> Path { "{folder}/{batch_name(number)}" }
 
@@ -302,7 +319,7 @@ fn load_history(folder: Path, batch_count: Size) -> History {
   }
 
   var earlier = Ledger.new(), chain = Chain.new()
-  var newest_date: Date? = none
+  var dates = List<Date>(), record_count: Size = 0
   spec var batches = List<Batch>()
   for done in 0..batch_count {
     invariant batches.size == done and earlier.is_for(batches)
@@ -313,7 +330,8 @@ fn load_history(folder: Path, batch_count: Size) -> History {
       fail Failure.bad_input("{batch_path(folder, number)}: {e}")
     }
 
-    newest_date = batch.date
+    dates.push(batch.date)
+    record_count += batch.records.size
     spec batches = batches + [batch]
 
     checksum_path: Path = "{batch_folder(folder, number)}/{checksum_file}"
@@ -323,16 +341,17 @@ fn load_history(folder: Path, batch_count: Size) -> History {
     }
   }
 
-  History { ledger: earlier, chain, newest_date, batches: proof_only(batches) }
+  History { ledger: earlier, chain, dates, record_count, batches: proof_only(batches) }
 }
 
 // The batch's files appear together or not at all, and never replace an earlier one's.
-fn save(path: Path, batch_json: Str, checksum: Str, report: Str) {
+fn save(path: Path, batch_json: Str, checksum: Str, report: Str, ach_file: BankFile?) {
   options = system.TreeOptions { max_total_bytes: Size.largest(), mode: 0o666 }
   file_trees.save_tree_with(path, options, (edit tree) => {
     tree.add_file(batch_file, fill: add => add(batch_json))
     tree.add_file(checksum_file, fill: add => add(checksum))
     tree.add_file("rejected.csv", fill: add => add(report))
+    if ach_file is some(file) { tree.add_file("batch.ach", fill: add => add(file.text())) }
   })
 }
 
@@ -342,10 +361,24 @@ fn summary(name: Str, outcome: Outcome) -> Text {
     + "debits {totals.debits}, credits {totals.credits}"
 }
 
+fn ach_summary(ach_file: BankFile?) -> Text {
+  file = ach_file else return "no bank file"
+  "bank file {file.modifier}: sequence {file.first_sequence.zero_pad(7)} to "
+    + "{file.last_sequence.zero_pad(7)}, hash {file.hash.zero_pad(10)}"
+}
+
 fn run(options: Options) {
   claim if succeeds { save returned _ and io.save returned _ }
 
-  originals = load(options.originals.path(), text => sheets.read_originals(text))
+  var sender: Sender? = none
+  if options.ach is some(file) { sender = load(file.path(), text => sheets.read_sender(text)) }
+  delivery: Delivery = if sender is none { :by_hand } else { :by_ach }
+
+  originals = load(options.originals.path(), text => match delivery {
+    :by_hand => sheets.read_originals(text)
+    :by_ach => sheets.read_ach_originals(text)
+  })
+
   requests = load_requests(options.requests.path())
   days = load_calendar(options.calendar.path(), options.date.year)
   window = Window.new(days, options.date, options.window)
@@ -361,22 +394,30 @@ fn run(options: Options) {
 
   history = load_history(folder, batch_count)
   refuse_strays(folder, batch_count)
-  if history.newest_date is some(newest) and options.date < newest {
+  if history.dates.last() is some(newest) and options.date < newest {
     fail Failure.bad_input(
       "--date {options.date} is before {newest}, the date of batch {batch_name(batch_count)}. "
         + "Give that date or a later one"
     )
   }
 
-  outcome = builder.build(originals, requests, window, history.ledger) catch e {
+  outcome = builder.build(originals, requests, window, history.ledger, delivery) catch e {
     fail Failure.bad_input("{e}")
+  }
+
+  var ach_file: BankFile? = none
+  if sender is some(company) {
+    place = history.next_place(options.date)
+    ach_file = bank_file.build(company, outcome.batch, originals, place) catch e {
+      fail Failure.bad_input("{e}")
+    }
   }
 
   name = batch_name(batch_count + 1)
   batch_json = outcome.batch.to_json() + "\n"
   next_checksum = history.chain.next_checksum(batch_json)
   report = sheets.report(outcome.rejections)
-  save(batch_folder(folder, batch_count + 1), batch_json, next_checksum, report) catch e {
+  save(batch_folder(folder, batch_count + 1), batch_json, next_checksum, report, ach_file) catch e {
     fail Failure.not_saved("saving batch {name}: {e}")
   }
 
@@ -389,6 +430,7 @@ fn run(options: Options) {
   }
 
   Console.print(summary(name, outcome))
+  if delivery is :by_ach { Console.print(ach_summary(ach_file)) }
 }
 
 fn report_error(exit_code: u8, message: Str) -> u8 {

@@ -738,6 +738,124 @@ test "a lost batch is withdrawn, and the next one waits for sound inputs" with s
   })
 }
 
+const ach_header = "trace,date,direction,routing,account,name,amount,account_type,class"
+const bank_csv = """
+  bank_routing,bank_name,company_name,company_id
+  011000015,First Example Bank,Acme Payroll,1123456789
+  """
+
+// As `with_tool`, with originals that a bank file can carry. Both requests ask for 60.00 of 100.00.
+fn with_ach_tool(scene: fn()) {
+  with_tool(() => {
+    write_file("bank", bank_csv)
+    write_file(
+      "originals",
+      "{ach_header}\n011000010000001,2027-01-19,debit,011000015,0042,Ann Lee,100.00,checking,PPD\n",
+    )
+    write_file("first", "id,trace,amount\nR1,011000010000001,60\n")
+    write_file("second", "id,trace,amount\nR2,011000010000001,60\nR3,011000010000001,40\n")
+    scene()
+  })
+}
+
+fn ach_command(requests: Str, date: Str = "2027-01-19") -> Text {
+  command(requests, date) + " --ach bank"
+}
+
+test "--ach adds a bank file and a line of output, and changes nothing else" with scenarios {
+  with_ach_tool(() => {
+    by_hand = run_command(command("first"))
+    contents = folder_contents()
+    expect not contents.any(((name, _)) => name.ends_with(".ach"))
+
+    remove_tree("sent/0001")
+    expect run_command(ach_command("first") + " --withdrawn 1") == CommandResult {
+      stdout: by_hand.stdout + "bank file A: sequence 0000001 to 0000001, hash 0001100001\n",
+    }
+
+    expect saved_text("sent/0001/batch.ach").size == 950
+    remove_file("sent/0001/batch.ach")
+    expect folder_contents() == contents
+  })
+}
+
+test "a later run doesn't need an earlier bank file" with scenarios {
+  with_ach_tool(() => {
+    _ = run_command(ach_command("first"))
+    if each(true, false) {
+      remove_file("sent/0001/batch.ach")
+    } else {
+      write_file("sent/0001/batch.ach", "x")
+    }
+
+    expect run_command(ach_command("second")).stdout
+      .ends_with("\nbank file B: sequence 0000002 to 0000002, hash 0001100001\n")
+  })
+}
+
+test "a bank or originals that --ach can't use stop the run, which names the file" with scenarios {
+  with_ach_tool(() => {
+    expect stop_message(command("first") + " --ach absent")
+      == "reversals: absent: no such file or folder\n"
+
+    write_file("originals", originals_file)
+    expect stop_message(ach_command("first")).starts_with("reversals: originals: account_type: ")
+
+    write_file("bank", "{bank_csv}\n021000021,Second Bank,Acme Payroll,1123456789")
+    expect stop_message(ach_command("first"))
+      == "reversals: bank: needs exactly one row below its header, but has 2\n"
+  })
+}
+
+test "a date's 37th batch can't have a bank file, and the next day starts again at A"
+    with scenarios {
+  with_ach_tool(() => {
+    write_file("nothing", "id,trace,amount\n")
+    for _ in 1..=35 { _ = run_command(command("nothing")) }
+    expect run_command(ach_command("first")).stdout.contains("bank file 9: ")
+    expect stop_message(ach_command("second"))
+      == "reversals: the bank file has no modifier left, since 36 batches already have this date\n"
+    expect run_command(ach_command("nothing")).stdout.ends_with("\nno bank file\n")
+    expect run_command(ach_command("second", "2027-01-20")).stdout
+      .contains("bank file A: sequence 0000002 ")
+  })
+}
+
+test "if an earlier release left the dates out of order, each batch of the date counts"
+    with scenarios {
+  with_ach_tool(() => {
+    for _ in 0..3 { _ = run_command(command("first")) }
+    saved = saved_text("sent/0002/batch.json")
+    write_file("sent/0002/batch.json", saved.replace("2027-01-19", "2027-01-15"))
+    rewrite_checksums(3)
+    expect run_command(ach_command("second")).stdout.contains("bank file C: ")
+  })
+}
+
+test "a batch whose total doesn't fit a bank file isn't saved" with scenarios {
+  with_ach_tool(() => {
+    traces = List.filled_by(101, number => number.zero_pad(15))
+    rows = traces.map(trace => "\n{trace},2027-01-19,credit,011000015,1,Al,99999999.99,savings,CCD")
+    write_file("originals", ach_header + rows.join(""))
+    write_file("all", "id,trace,amount\n" + traces.map(trace => "{trace},{trace},\n").join(""))
+    expect stop_message(ach_command("all"))
+      == "reversals: the bank file's debit total is too large, so split the requests\n"
+  })
+}
+
+test "whatever fails, no record is saved without its bank file" with scenarios {
+  with_ach_tool(() => check_all_or_nothing(ach_command("first"), ignored_files: [
+    "sent/latest.txt",
+  ]))
+}
+
+test "two runs at once don't share a modifier or a sequence" with scenarios {
+  with_ach_tool(() => {
+    write_file("second", "id,trace,amount\nR2,011000010000001,40\n")
+    check_concurrent(ach_command("first"), ach_command("second"))
+  })
+}
+
 // Each step is a run, and whether staff first withdraw the newest batch.
 fn compare_with_model(entries: [Entry], steps: [(Run, Bool)]) {
   with_tool(() => {

@@ -16,6 +16,8 @@ pub type BankFile {
   pub readonly sections: List<Section>,
   pub readonly control: Line,
   pub readonly modifier: Char,
+  pub readonly first_sequence: Int,
+  pub readonly last_sequence: Int,
   pub readonly hash: Int,
 }
 
@@ -33,10 +35,9 @@ pub fn build(sender: Sender, batch: Batch, originals: Originals, place: Place) -
   if batch.records.is_empty() { return none }
   modifier = bank_lines.modifier(place.earlier_that_day)
 
+  first_sequence = place.earlier_records + 1
   var all = List<Entry>()
-  for at, record in batch.records {
-    all.push(entry_for(record, originals, place.earlier_records + at + 1))
-  }
+  for at, record in batch.records { all.push(entry_for(record, originals, first_sequence + at)) }
 
   var sections = List<Section>()
   for class in EntryClass.all {
@@ -54,7 +55,8 @@ pub fn build(sender: Sender, batch: Batch, originals: Originals, place: Place) -
   blocks = line_count(sections).ceil_div(block_lines)
   control = bank_lines.file_control(sections.size, blocks, totals)
   header = bank_lines.file_header(sender, batch.date, modifier)
-  BankFile { header, sections, control, modifier, hash: totals.hash }
+  last_sequence = place.earlier_records + all.size
+  BankFile { header, sections, control, modifier, first_sequence, last_sequence, hash: totals.hash }
 }
 
 // A batch doesn't keep the account's type or the class, so they come from the original.
