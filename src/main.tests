@@ -1000,6 +1000,7 @@ test "a day's batches, with and without --ach, give the files that the bank expe
 fn compare_with_model(entries: [Entry], steps: [(Run, Bool)]) {
   with_tool(() => {
     write_file("originals", model.originals_csv(entries))
+    write_file("bank", model.bank_csv)
     var expected = Model.new(entries)
     for (run, withdraws) in steps {
       if withdraws and expected.withdraw() is some(name) { remove_tree("sent/{name}") }
@@ -1015,6 +1016,7 @@ fn compare_with_model(entries: [Entry], steps: [(Run, Bool)]) {
       expect run_command(arguments) == CommandResult { stdout: output.summary }
       expect saved_text("sent/latest.txt") == "{output.name}\n"
       expect saved_text("sent/{output.name}/batch.json") == output.batch
+      expect read_file("sent/{output.name}/batch.ach") == output.bank_file
       report = csv.rows(saved_text("sent/{output.name}/rejected.csv"), ',')
       expect report.map(row => row[..4].join(",")) == output.report
     }
@@ -1032,4 +1034,18 @@ test "a series with dates in any order, and withdrawals, matches the model" (
   steps: [(Run, Bool); 6],
 ) with scenarios {
   compare_with_model(entries, steps)
+}
+
+// These originals are all in time and have no flaw, and the runs share a few dates. So the bank
+// files have several sections, and the modifiers get past A.
+test "a series that's mostly bank files matches the model" (
+  entries: [Entry; 3],
+  steps: [(Run, Bool); 6],
+) with scenarios {
+  sound =
+    List.filled_by(3, at => Entry { ..entries[at], trace: at + 1, day: 0, cents: 6, flaw: none })
+  compare_with_model(sound, List.filled_by(6, at => {
+    (run, withdraws) = steps[at]
+    (Run { ..run, day: at / 3, window: none, has_ach: run.has_ach or at % 2 == 0 }, withdraws)
+  }))
 }

@@ -8,10 +8,25 @@ pub type Id = Int where 1 <= it <= 15
 pub type Cents = Int where 1 <= it <= 6
 pub type AskedCents = Int where -1 <= it <= 4
 pub type Length = Int where 0 <= it <= 9
+pub type Class = Int where 0 <= it <= 3  // This is a position in `classes`.
 
-pub data Entry { trace: Trace, day: Day, is_debit: Bool, cents: Cents }
+// What keeps an original out of a bank file. Trace number 4 does too, since it's short.
+pub type Flaw = routing | account | account_type | class
+
+const classes: List<Text> = ["CCD", "PPD", "TEL", "WEB"]
+
+pub data Entry {
+  trace: Trace,
+  day: Day,
+  is_debit: Bool,
+  cents: Cents,
+  is_savings: Bool,
+  class: Class,
+  flaw: Flaw?,
+}
+
 pub data Ask { id: Id, trace: Trace, cents: AskedCents? }
-pub data Run { asks: [Ask; 5], day: Day, window: Length?, holidays: [Day; 2] }
+pub data Run { asks: [Ask; 5], day: Day, window: Length?, holidays: [Day; 2], has_ach: Bool }
 
 data Sent { id: Id, entry: Entry, cents: Int, batch: Int }
 
@@ -26,7 +41,7 @@ pub type Model {
 pub data Stop { message: Text }
 
 // What a run prints and saves. Each row of the report has just its first four cells.
-pub data Output { name: Text, summary: Text, batch: Text, report: List<Text> }
+pub data Output { name: Text, summary: Text, batch: Text, report: List<Text>, bank_file: Text? }
 
 pub fn date(day: Day) -> Text {
   if day <= 8 { "2028-02-{21 + day}" } else { "2028-03-0{day - 8}" }
@@ -40,18 +55,46 @@ fn direction(is_debit: Bool) -> Str {
   if is_debit { "debit" } else { "credit" }
 }
 
-fn Ask.row(self) -> Text {
-  "R{@id},{@trace},{@cents.map(cents => money(cents)) else ""}"
+fn trace_text(trace: Trace) -> Text {
+  if trace == 4 { "4" } else { "01100001000000{trace}" }
+}
+
+// In the report, `mark` comes before a cell that a spreadsheet would change.
+fn Ask.row(self, mark: Str = "") -> Text {
+  trace = if @trace == 4 { "4" } else { "{mark}{trace_text(@trace)}" }
+  "{mark}R{@id},{trace},{@cents.map(cents => money(cents)) else ""}"
+}
+
+// The first eight digits of the routing number.
+fn Entry.bank(self) -> Int { 10_000_000 + @trace }
+
+fn Entry.routing(self) -> Text {
+  "{@bank()}{(7 + 3 * @trace + if @flaw is :routing { 1 } else { 0 }) % 10}"
+}
+
+fn Entry.account(self) -> Text {
+  if @flaw is :account { "02{@trace}é" } else { "02{@trace}" }
 }
 
 pub fn originals_csv(entries: [Entry]) -> Text {
   rows = entries.map(entry => {
-    "{entry.trace},{date(entry.day)},{direction(entry.is_debit)},"
-      + "01{entry.trace},02{entry.trace},N{entry.trace},{money(entry.cents)}\n"
+    account_type = if entry.flaw is :account_type {
+      ""
+    } else if entry.is_savings {
+      "savings"
+    } else {
+      "checking"
+    }
+
+    class = if entry.flaw is :class { "ARC" } else { classes[entry.class] }
+    "{trace_text(entry.trace)},{date(entry.day)},{direction(entry.is_debit)},{entry.routing()},"
+      + "{entry.account()},N{entry.trace},{money(entry.cents)},{account_type},{class}\n"
   })
 
-  "trace,date,direction,routing,account,name,amount\n" + rows.join("")
+  "trace,date,direction,routing,account,name,amount,account_type,class\n" + rows.join("")
 }
+
+pub const bank_csv = "bank_routing,bank_name,company_name,company_id\n021000021,B,C,1234567890\n"
 
 pub fn Run.requests_csv(self) -> Text {
   "id,trace,amount\n" + @asks.map(ask => "{ask.row()}\n").join("")
@@ -62,7 +105,8 @@ pub fn Run.calendar_csv(self) -> Text {
 }
 
 pub fn Run.options(self) -> Text {
-  "--date {date(@day)}" + if @window is some(length) { " --window {length}" } else { "" }
+  window = if @window is some(length) { " --window {length}" } else { "" }
+  "--date {date(@day)}{window}" + if @has_ach { " --ach bank" } else { "" }
 }
 
 fn Run.is_open(self, day: Int) -> Bool {
@@ -93,17 +137,73 @@ fn Model.answer(edit self, ask: Ask, run: Run) -> Str? {
   if taken == entry.cents { return "fully_reversed" }
   if taken + cents > entry.cents { return "larger_than_remainder" }
 
+  // No amount here is large enough for amount_too_large.
+  if run.has_ach {
+    if entry.trace == 4 { return "bad_trace" }
+    if entry.flaw is :routing { return "bad_routing" }
+    if entry.flaw is :account | :account_type { return "bad_account" }
+    if entry.flaw is :class { return "bad_class" }
+  }
+
   @sent.push(Sent { id: ask.id, entry, cents, batch: @batch_days.size + 1 })
   none
 }
 
 fn Sent.json(self) -> Text {
-  trace = @entry.trace
+  trace = trace_text(@entry.trace)
   """
     \{"request":"R{@id}","trace":"{trace}","original_date":"{date(@entry.day)}",
-    "direction":"{direction(not @entry.is_debit)}","routing":"01{trace}","account":"02{trace}",
-    "name":"N{trace}","amount":{money(@cents)}}
+    "direction":"{direction(not @entry.is_debit)}","routing":"{@entry.routing()}",
+    "account":"{@entry.account()}","name":"N{@entry.trace}","amount":{money(@cents)}}
     """.replace("\n", "")
+}
+
+fn spaces(count: Int) -> Text { " ".repeat(count) }
+
+fn hash(records: [Sent]) -> Text { records.sum(sent => sent.entry.bank()).zero_pad(10) }
+
+fn bank_totals(records: [Sent]) -> Text {
+  debits = records.filter(sent => not sent.entry.is_debit).sum(sent => sent.cents)
+  credits = records.filter(sent => sent.entry.is_debit).sum(sent => sent.cents)
+  hash(records) + debits.zero_pad(12) + credits.zero_pad(12)
+}
+
+fn Model.modifier(self, day: Day) -> Str {
+  "?ABCDEFGH"[@batch_days.count(other => other == day)..][..1]
+}
+
+// The bank file of the newest batch, whose records are those from `start` on.
+fn Model.bank_file(self, start: Int, day: Day) -> Text {
+  short_date = date(day).replace("-", "")[2..]
+  var lines: List<Text> = [
+    "101 0210000211234567890{short_date}    {@modifier(day)}094101B{spaces(22)}C{spaces(30)}",
+  ]
+
+  var sections = 0
+  for class, class_name in classes {
+    members = @sent[start..].filter(sent => sent.entry.class == class)
+    if members.is_empty() { continue }
+    sections += 1
+    ending = "02100002000000{sections}"
+    lines.push("5200C{spaces(35)}1234567890{class_name}REVERSAL{spaces(8)}{short_date}   1{ending}")
+    for at, sent in @sent {
+      entry = sent.entry
+      if at < start or entry.class != class { continue }
+      code = (if entry.is_savings { 30 } else { 20 }) + if entry.is_debit { 2 } else { 7 }
+      lines.push(
+        "6{code}{entry.routing()}{entry.account()}{spaces(14)}000000000{sent.cents}"
+          + "{trace_text(entry.trace)}N{entry.trace}{spaces(22)}002100002{(at + 1).zero_pad(7)}"
+      )
+    }
+
+    lines.push("820000000{members.size}{bank_totals(members)}1234567890{spaces(25)}{ending}")
+  }
+
+  blocks = lines.size / 10 + 1
+  records = @sent[start..]
+  lines.push("900000{sections}00000{blocks}0000000{records.size}{bank_totals(records)}{spaces(39)}")
+  while lines.size < blocks * 10 { lines.push("9".repeat(94)) }
+  lines.join("\n") + "\n"
 }
 
 // Forgets the newest batch, if one may be withdrawn, and returns its name.
@@ -132,7 +232,7 @@ pub fn Model.run(edit self, run: Run) -> Output {
   start = @sent.size
   var report: List<Text> = ["id,trace,amount,reason"]
   for ask in run.asks {
-    if @answer(ask, run) is some(reason) { report.push("'{ask.row()},{reason}") }
+    if @answer(ask, run) is some(reason) { report.push("{ask.row(mark: "'")},{reason}") }
   }
 
   @batch_days.push(run.day)
@@ -141,12 +241,21 @@ pub fn Model.run(edit self, run: Run) -> Output {
   records = @sent[start..]
   debits = money(records.filter(sent => not sent.entry.is_debit).sum(sent => sent.cents))
   credits = money(records.filter(sent => sent.entry.is_debit).sum(sent => sent.cents))
+  var bank_file: Text? = none
+  var bank_line = if run.has_ach { "no bank file\n" } else { "" }
+  if run.has_ach and not records.is_empty() {
+    bank_file = @bank_file(start, run.day)
+    bank_line = "bank file {@modifier(run.day)}: sequence {(start + 1).zero_pad(7)} to "
+      + "{@sent.size.zero_pad(7)}, hash {hash(records)}\n"
+  }
+
   Output {
     name,
     summary: "batch {name}: {records.size} reversed, {report.size - 1} rejected, "
-      + "debits {debits}, credits {credits}\n",
+      + "debits {debits}, credits {credits}\n{bank_line}",
     batch: "\{\"date\":\"{date(run.day)}\",\"records\":[{records.map(sent => sent.json()).join(",")}],"
       + "\"totals\":\{\"records\":{records.size},\"debits\":{debits},\"credits\":{credits}}}\n",
     report,
+    bank_file,
   }
 }
