@@ -38,13 +38,21 @@ Options is cli.Cli {
   originals as "ORIGINALS", requests as "REQUESTS", calendar as "CALENDAR", folder as "FOLDER"
 }
 
-// The library is given what the command line names: the three files, the date and the window.
-claim before builder.build(originals, requests, window, _, _) {
+// The library is given what the command line names: the three files, the date, the window, and
+// whether the batch goes by ACH.
+claim before builder.build(originals, requests, window, _, delivery) {
   any cli.read<Options> returned options {
     window.batch_date == options.date
       and window.length == options.window
-      and (any sheets.read_originals(text) returned found {
-        identical(found, originals) and is_text_of(options.originals.path(), text)
+      and (delivery is :by_ach) == (options.ach is not none)
+      and (if delivery is :by_ach {
+        any sheets.read_ach_originals(text) returned found {
+          identical(found, originals) and is_text_of(options.originals.path(), text)
+        }
+      } else {
+        any sheets.read_originals(text) returned found {
+          identical(found, originals) and is_text_of(options.originals.path(), text)
+        }
       })
       and (any sheets.read_requests(text) returned found {
         found == requests and is_text_of(options.requests.path(), text)
@@ -77,6 +85,34 @@ claim before save(path, batch_json, _, report, _) {
     })
     and any builder.build returned outcome {
       json.means(batch_json, outcome.batch) and report == sheets.report(outcome.rejections)
+    }
+}
+
+// With --ach, records are never saved without their bank file. Otherwise there's no such file.
+claim before save(_, batch_json, _, _, ach_file) {
+  any cli.read<Options> returned options {
+    any builder.build(originals, _, _, _, _) returned outcome {
+      json.means(batch_json, outcome.batch)
+        and (ach_file is none) == (options.ach is none or outcome.batch.records.is_empty())
+        and if ach_file is not none {
+          any bank_file.build(_, batch, same_originals, _) returned built {
+            built == ach_file and batch == outcome.batch and identical(same_originals, originals)
+          }
+        }
+    }
+  }
+}
+
+// The bank file is from the sender that --ach names, and takes its place after every earlier batch.
+claim before bank_file.build(sender, batch, _, place) {
+  (any cli.read<Options> returned options {
+    any sheets.read_sender(text) returned found {
+      found == sender and options.ach is some(file) and is_text_of(file.path(), text)
+    }
+  })
+    and any load_history(_, _) returned history {
+      place.earlier_records == history.batches.sum(earlier => earlier.records.size)
+        and place.earlier_that_day == history.batches.count(earlier => earlier.date == batch.date)
     }
 }
 
@@ -279,6 +315,9 @@ type History {
   claim @record_count == @batches.sum(batch => batch.records.size)
 
 fn History.next_place(self, date: Date) -> Place {
+  claim result.earlier_records == @batches.sum(batch => batch.records.size)
+  claim result.earlier_that_day == @batches.count(batch => batch.date == date)
+
   Place {
     earlier_records: @record_count,
     earlier_that_day: @dates.count(each_date => each_date == date),

@@ -32,6 +32,8 @@ const block_lines = 10
 
 // Returns none if the batch has no records.
 pub fn build(sender: Sender, batch: Batch, originals: Originals, place: Place) -> BankFile? {
+  claim if succeeds { (result is none) == batch.records.is_empty() }
+
   if batch.records.is_empty() { return none }
   modifier = bank_lines.modifier(place.earlier_that_day)
 
