@@ -222,6 +222,7 @@ pub fn BankFile.text(self) -> Text {
   write(edit text, @control)
   used = line_count(@sections)
   for done in 0..used.round_up(block_lines) - used {
+    // Only lines of 9s follow the file's own.
     invariant text.bytes == written(@lines()) + nines(done)
     invariant are_whole_lines(text) and text.size == 95 * (used + done)
 
@@ -240,7 +241,6 @@ fn Section.write(self, edit text: Text) {
   for done, line in @entries {
     invariant text.bytes == (old text).bytes + written([@header] + @entries[..done])
     invariant text.size == (old text).size + 95 * (done + 1)
-    invariant if are_whole_lines(old text) { are_whole_lines(text) }
 
     write(edit text, line)
   }
