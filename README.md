@@ -1,6 +1,6 @@
 # Reversal file builder
 
-A Stet library, with a small command, that turns requests to undo debits and credits into a batch of reversals and a report of the requests that it rejected.
+A Stet library, with a small command, that turns requests to undo debits and credits into a batch of reversals and a report of the requests that it rejected. It can also write the batch as a NACHA file for the bank.
 
 ## The command
 
@@ -34,6 +34,47 @@ Each file is CSV, with these columns named in its first row. Dates are written a
 
 `checksum.txt` is the SHA-256 of every `batch.json` up to this one, joined in order, so the newest should match `cat tmp/sent/*/batch.json | sha256sum`. It catches accidents, and not someone who also rewrites the checksums. The first release saved none, so a folder with any of its batches no longer opens.
 
+### The bank file
+With `--ach FILE`, the run also saves `batch.ach`, the NACHA file that a bank takes, together with the batch's other files.
+
+    mkdir -p tmp/sent-by-ach
+    out/reversals example/originals.csv example/requests.csv example/calendar.csv tmp/sent-by-ach --date 2027-01-07 --ach example/bank.csv
+
+This prints a second line, `bank file A: sequence 0000001 to 0000002, hash 0003200003`, and `tmp/sent-by-ach/0001/batch.ach` holds these lines, each of 94 characters:
+
+```text
+101 0110000151123456789270107    A094101First Example Bank     Acme Payroll                   
+5200Acme Payroll                        1123456789CCDREVERSAL        270107   1011000010000001
+62702100002100770077         0000100000011000010000002Bo Diaz                 0011000010000002
+820000000100021000020000001000000000000000001123456789                         011000010000001
+5200Acme Payroll                        1123456789PPDREVERSAL        270107   1011000010000002
+62201100001500420042         0000012000011000010000001Ann Lee                 0011000010000001
+820000000100011000010000000000000000000120001123456789                         011000010000002
+9000002000001000000020003200003000000100000000000012000                                       
+9999999999999999999999999999999999999999999999999999999999999999999999999999999999999999999999
+9999999999999999999999999999999999999999999999999999999999999999999999999999999999999999999999
+```
+
+**A bank may refuse a partial reversal,** such as the 1000.00 of 2500.00 above, so ask yours before you send one. Later runs count it as sent, whatever the bank does with it.
+
+FILE is CSV with exactly one row, all in printable ASCII: `bank_routing` (a valid routing number), `bank_name` (1 to 23 characters), `company_name` (1 to 16) and `company_id` (exactly 10). The originals then also need the columns `account_type` and `class`. If either file breaks this, the run stops and names it.
+
+These reasons follow the others in `rejected.csv`. Such a request uses up neither its id nor any money, so it can be made again once the original is corrected.
+
+| Reason | When |
+|-|-|
+| `bad_trace` | The trace number isn't 15 digits |
+| `bad_routing` | The routing number isn't nine digits whose sum, weighted 3, 7, 1 repeatedly, ends in 0 |
+| `bad_account` | The account is over 17 characters or isn't printable ASCII, or its type isn't exactly `checking` or `savings` |
+| `bad_class` | The class isn't exactly `CCD`, `PPD`, `TEL` or `WEB` |
+| `amount_too_large` | The reversal is more than 99999999.99 |
+
+The file has a section for each class that has records, in alphabetical order. Names lose their accents, get `?` for any other character outside printable ASCII, and are cut to 22 characters. A batch with no records has no such file, and the run prints `no bank file`. Later runs never read `batch.ach`.
+
+Banks refuse what looks like a duplicate. So a record's sequence is its place among all the folder's records, and the file's modifier is the batch's place among those of its date, from A to Z and then 0 to 9. Batches that were saved without the option count, and withdrawn ones don't.
+
+If something doesn't fit the file, the run stops, saves nothing and says what it was. There's room for 36 batches of one date, 9,999,999 records in the folder, 999,999 records of one class in a batch, and 9999999999.99 each of debits and of credits.
+
 ### What can still pass unnoticed
 - **An older copy of the whole folder.** The reversals of the batches that it lacks can be sent again.
 - **A folder that loses `latest.txt` with its newest batch,** or loses that batch while the file is absent or behind. That batch's reversals can be sent again.
@@ -42,6 +83,8 @@ Each file is CSV, with these columns named in its first row. Dates are written a
 
 ## The library
 It's in src/reversals/, and touches no files. Start with `build`, in builder.stet. To make an `Original` or a `Request` from outside text, check it with `InputTrace.of` and `InputId.of`. The checks on the folder, the order of dates, the calendar's year and a cut in the requests are the command's. For the last two, a caller can use `sheets.lists_year` and `sheets.ends_before_amount`.
+
+For a bank file, read the originals with `sheets.read_ach_originals`, pass `:by_ach` to `builder.build`, and give its batch to `bank_file.build`.
 
 ```stet
 import time { Date }
@@ -79,13 +122,20 @@ For any originals, requests, holidays and earlier batches that the library is gi
 - The control totals equal the count and the sums of the records, and the batch's JSON reads back as the same batch.
 - Building a batch reports no failure for up to 9 million requests against originals of up to 10 billion each. Beyond that, it refuses a batch whose totals would overflow.
 
+For any bank file that the library builds:
+- Each of the batch's records is on exactly one entry line, and there are no others. That line has its routing number, account, direction, amount and trace number, with its original's account type, in a section for its original's class.
+- Each section's count, hash, debits and credits are those of its own lines. The file's are those of the batch, and its counts of sections and blocks are true.
+- Every line is 94 printable ASCII characters and a line feed, and lines of 9s fill the last block of ten.
+- The sequences and the modifier follow from the numbers of earlier records and batches that it's given.
+
 These rules know an original by its trace number and a request by its id, as exact text. So if 007 is later written as 7, it's a new one. They also take the batch's date and the holidays as given.
 
 Of the command, whenever it builds a batch:
-- The library gets the originals and requests that were read from the files named, and a window made from `--date`, `--window` and the calendar file. The business days are exactly the weekdays that no row of that file makes a holiday.
+- The library gets the originals and requests that were read from the files named, and a window made from `--date`, `--window` and the calendar file. It applies the five reasons for ACH just if `--ach` is given. The business days are exactly the weekdays that no row of that file makes a holiday.
 - What's already been reversed comes from the `batch.json` of every numbered batch in the folder, and from nothing else.
 - The folder and its subfolders have no other `batch.json`, and no name that starts with the next batch's number. In a subfolder, a CSV file or a longer number is allowed.
 - It saves at most once, under the next number. What it saves is the batch that was built, and the report of that batch's rejections.
+- With `--ach`, the one call that saves a batch with records is also given that batch's bank file. The file was built for the sender that `--ach` names, and counting the records and dates of every numbered batch. Without the option, there's no such file.
 - If `latest.txt` names a batch that isn't in the folder, it saves only if `--withdrawn` gives that number, and then under that number.
 - The batch that it saves isn't dated before the one that it follows.
 - It writes `latest.txt` only after the batch is saved, and for that batch's number. A run that succeeds has done both.
@@ -97,7 +147,8 @@ Those proofs start from the options, the rows and `latest.txt` as they were pars
 **Only tested:**
 - Parsing the command line, the CSV files and `latest.txt`, the default window, and the text of `latest.txt`, the report, the summary and the messages.
 - That a run stops at a calendar with no row in its year, at requests that are cut short, at a missing checksum, and at a `--withdrawn` that isn't allowed.
+- The rest of a bank file: the names, the dates, the sender's fields, the fixed text, and the order of its sections and entries. Also that it's refused only if something doesn't fit.
 - Working out and comparing checksums, how the folder's paths are spelled and its numbered names counted, that the listing skips only unfinished saves, and that a link out of the folder stops the run.
-- That a valid run saves its batch, that two runs take turns, and that a crash leaves a whole batch or none, and a whole `latest.txt` that hasn't moved on to an unsaved batch.
+- That a valid run saves its batch, that two runs take turns, and that a crash leaves a whole batch with its `batch.ach` or none, and a whole `latest.txt` that hasn't moved on to an unsaved batch.
 
-Two tests compare generated series of runs and withdrawals, each run with its own date, window, calendar and requests, with a separate model of the whole command, in src/model.tests.
+Three tests compare generated series of runs and withdrawals, each run with its own date, window, calendar and requests, and with or without `--ach`, with a separate model of the whole command, in src/model.tests.
