@@ -105,15 +105,19 @@ claim before save(_, batch_json, _, _, ach_file) {
 
 // The bank file is from the sender that --ach names, and takes its place after every earlier batch.
 claim before bank_file.build(sender, batch, _, place) {
-  (any cli.read<Options> returned options {
-    any sheets.read_sender(text) returned found {
+  any cli.read<Options> returned options {
+    (any sheets.read_sender(text) returned found {
       found == sender and options.ach is some(file) and is_text_of(file.path(), text)
-    }
-  })
-    and any load_history(_, _) returned history {
-      place.earlier_records == history.batches.sum(earlier => earlier.records.size)
-        and place.earlier_that_day == history.batches.count(earlier => earlier.date == batch.date)
-    }
+    })
+      and any load_history(folder, batch_count) returned history {
+        folder == options.folder.path()
+          and (any io.list_names(listed) returned names {
+            listed == folder and batch_count == layout.count_batches(names)
+          })
+          and place.earlier_records == history.batches.sum(earlier => earlier.records.size)
+          and place.earlier_that_day == history.batches.count(earlier => earlier.date == batch.date)
+      }
+  }
 }
 
 // If latest.txt names a batch that isn't in the folder, a run can only save one in its place, and
