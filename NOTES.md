@@ -2,7 +2,7 @@
 
 ## Open questions
 Each of these has a decision that the owner may want to change.
-- **May a `company_id` start with a space?** No. Every cell of every input loses the spaces and tabs around it, even in quotes, so a space and nine digits is too short and stops the run. Some banks issue such ids. For the same reason, ` checking` counts as exactly `checking`.
+- **Should a run that exits 3 warn about account numbers?** It doesn't, since only a run that succeeds does. But if it was `latest.txt` that couldn't be written, the batch is saved, and may be sent without the warning.
 
 ## Rules that must always hold
 1. Each reversal pairs with exactly one original. A request that matches none, or several, is rejected.
@@ -17,6 +17,8 @@ Each of these has a decision that the owner may want to change.
 10. A bank file carries each of its batch's records exactly once, with its routing number, account, direction and amount intact, and no others. Its totals are true.
 11. Every line of a bank file is 94 printable ASCII characters, whatever the input.
 12. With `--ach`, no record is saved without its bank file, even after a crash.
+13. A request gets the same answer whether or not its trace number, or its original's, has lost its zero. One has lost it if it's exactly 14 digits, and the first isn't 0.
+14. No zero is ever added to any other trace number, or to any other cell.
 
 ## Other rules
 - Requests are taken in the order of their file. One that doesn't fit in what's left is rejected whole, and never reduced.
@@ -25,8 +27,11 @@ Each of these has a decision that the owner may want to change.
 - Requests that end in the amount's comma, with nothing after it but spaces or tabs, count as cut short.
 - Trace numbers are taken never to be reused. If a new original has the trace number of one that an earlier batch reversed, that reversal counts against it.
 - The id of a rejected request may be used again, so that the request can be corrected.
-- Trace numbers and ids are compared as text, without the spaces around them. So 007 isn't 7. One that has a no-break space, a line break or an invisible character stops the run, and so does an id that still has the report's ' on it.
-- Originals that share a trace number are all unusable, even if they're identical or only one is in the window.
+- Earlier releases saved trace numbers without their lost zero. Such a record counts against the original with all 15 digits, as rule 3 needs, and its batch is never rewritten.
+- Any original that lost its zero causes the warning about account numbers, even if no request names it or the batch has no records.
+- Every cell of every input loses the spaces and tabs around it, even in quotes. So ` checking` counts as exactly `checking`.
+- Trace numbers and ids are compared as text, once a trace number has its lost zero back. So 007 isn't 7. One that has a no-break space, a line break or an invisible character stops the run, and so does an id that still has the report's ' on it.
+- Originals that share a trace number are all unusable, even if they're identical, only one is in the window, or only one has lost its zero.
 - The day after an original's date is the first that can count. An original that's dated on a weekend or a holiday is accepted.
 - A row that can't be read, in any file, stops the run before anything is written. So does an original whose amount isn't positive, or an amount with a fraction of a cent.
 - A calendar that lists a weekend or a holiday as a business day is refused.
