@@ -958,7 +958,7 @@ test "a day's batches, with and without --ach, give the files that the bank expe
       fillers: 5,
     )
     expect csv.rows(saved_text("sent/0002/rejected.csv"), ',')[1..].map(row => row[3]) == [
-      "bad_trace", "bad_routing", "bad_account", "bad_account", "bad_class", "amount_too_large",
+      "bad_routing", "bad_routing", "bad_account", "bad_account", "bad_class", "amount_too_large",
       "window_closed",
     ]
 
@@ -993,6 +993,49 @@ test "a day's batches, with and without --ach, give the files that the bank expe
     }
 
     for name in ["0003", "0005"] { expect read_file("sent/{name}/batch.ach") is none }
+  })
+}
+
+// Writes the files of `with_ach_tool` again, with or without the trace number's zero in each.
+fn lose_zero_in_any_files() {
+  for path in ["originals", "second"] {
+    if each(true, false) {
+      write_file(path, saved_text(path).replace("011000010000001", "11000010000001"))
+    }
+  }
+}
+
+test "a lost zero, in either file or both, changes nothing that's saved" with scenarios {
+  arguments = each(command("second"), ach_command("second"))
+  with_ach_tool(() => {
+    _ = run_command(command("first"))
+    printed = run_command(arguments)
+    expect printed.stdout.starts_with("batch 0002: 1 reversed, 1 rejected")
+    contents = folder_contents()
+
+    remove_tree("sent/0002")
+    lose_zero_in_any_files()
+    expect run_command(arguments + " --withdrawn 2").stdout == printed.stdout
+    expect folder_contents() == contents
+  })
+}
+
+test "money that an earlier release reversed without the zero isn't reversed again" with scenarios {
+  earlier = `{"date":"2027-01-19","records":[`
+    + `{"request":"R1","trace":"11000010000001","original_date":"2027-01-19","direction":"credit",`
+    + `"routing":"011000015","account":"0042","name":"Ann Lee","amount":60.00}],`
+    + `"totals":{"records":1,"debits":0.00,"credits":60.00}}`
+    + "\n"
+  with_ach_tool(() => {
+    write_file("sent/0001/batch.json", earlier)
+    write_file(
+      "sent/0001/checksum.txt",
+      "a1fd8d2dc184ca0c192dc54f6044661c398fb0056a488e734ebbf20083e7c7dd\n",
+    )
+    lose_zero_in_any_files()
+    expect run_command(each(command("second"), ach_command("second"))).stdout
+      .starts_with("batch 0002: 1 reversed, 1 rejected, debits 0.00, credits 40.00\n")
+    expect saved_text("sent/0001/batch.json") == earlier
   })
 }
 

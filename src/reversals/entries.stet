@@ -29,6 +29,15 @@ fn is_all_visible(text: Str) -> Bool {
     )
 }
 
+// A trace number has 15 digits, but a spreadsheet drops the first if it's 0.
+pub fn has_lost_zero(trace: Str) -> Bool {
+  trace.size == 14 and trace[0] != '0' and trace.bytes.all(byte => byte.is_digit())
+}
+
+pub fn restore_zero(trace: Trace) -> Trace {
+  if has_lost_zero(trace) { "0{trace}" } else { trace }
+}
+
 pub type Direction = debit | credit
 
 pub data Original {

@@ -13,3 +13,18 @@ test "a reversal mirrors its original, in the other direction" {
     amount: 40,
   }
 }
+
+test restore_zero {
+  "11000010000001"  => "011000010000001"
+  "99999999999999"  => "099999999999999"
+  "011000010000001" => "011000010000001"
+  "111000010000001" => "111000010000001"
+  "01000010000007"  => "01000010000007"
+  "1000010000007"   => "1000010000007"
+  "1100001000000A"  => "1100001000000A"
+  "+1000010000001"  => "+1000010000001"
+  "1100001 000001"  => "1100001 000001"
+  "1.10000100E+13"  => "1.10000100E+13"
+  "110000100000٣"   => "110000100000٣"
+  "7"               => "7"
+}

@@ -15,6 +15,12 @@ test "each original's reversals are added up across batches" {
   expect ledger.has("R1") and not ledger.has("R4")
 }
 
+test "a record that was saved without its trace number's zero counts with those that have it" {
+  records = [record("R1", "11000010000001", 10), record("R2", "011000010000001", 7)]
+  ledger = Ledger.new().with_batch(Batch.new(january(6), records))
+  expect ledger.cents_reversed("011000010000001") == 1700
+}
+
 test "a batch can't be added twice" {
   batch = Batch.new(january(6), [record("R1", "1", 10)])
   expect Ledger.new().with_batch(batch).with_batch(batch) fails RepeatedRequest { id: "R1" }

@@ -1,5 +1,5 @@
 // Finds the one original that a trace number refers to.
-import ./entries { Original, Trace }
+import ./entries { Original, Trace, has_lost_zero, restore_zero }
 
 pub type Match = missing | one(Original) | several
 
@@ -23,8 +23,13 @@ spec fn is_place(place: Place?, originals: [Original], trace: Str) -> Bool {
   }
 }
 
+// Puts back the zero of any trace number that has lost it.
 pub fn Originals.new(take all: List<Original>) -> Originals {
   claim result.all == old all
+
+  for edit original in all {
+    if has_lost_zero(original.trace) { original.trace = restore_zero(original.trace) }
+  }
 
   var places = Map<Text, Place>()
   for index, original in all {

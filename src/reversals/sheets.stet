@@ -5,7 +5,7 @@ import time { Date }
 import ./ach { AccountType, EntryClass, Sender }
 import ./builder { Rejection }
 import ./calendar { Calendar }
-import ./entries { Original, Request }
+import ./entries { Original, Request, restore_zero }
 import ./pairing { Originals }
 
 const cell_padding = ascii_set(" \t")  // This is what `trim_cells` removes.
@@ -117,7 +117,13 @@ pub fn report(rejections: [Rejection]) -> Text {
     request = rejection.request
     amount = request.amount?.text() else ""
     reason = rejection.reason
-    sheet.write_row([request.id, request.trace, amount, reason.name, reason.explanation])
+    sheet.write_row([
+      request.id,
+      restore_zero(request.trace),
+      amount,
+      reason.name,
+      reason.explanation,
+    ])
   }
 
   "\u{feff}{sheet.take_text()}"  // Excel needs this mark to read the file as UTF-8.
