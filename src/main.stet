@@ -474,6 +474,13 @@ fn run(options: Options) {
 
   Console.print(summary(name, outcome))
   if delivery is :by_ach { Console.print(ach_summary(ach_file)) }
+  if originals.needed_zero { warn_about_accounts(options.originals.path()) }
+}
+
+fn warn_about_accounts(originals: Path) {
+  message = "{originals}: a trace number had lost its leading zero, and accounts may have too. "
+    + "Check this file's account numbers before the batch is sent"
+  Log.line("reversals: {system.unquoted_line(message)}")
 }
 
 fn report_error(exit_code: u8, message: Str) -> u8 {

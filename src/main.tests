@@ -922,6 +922,7 @@ test "a day's batches, with and without --ach, give the files that the bank expe
     expect run_command(ach_command("first", "2027-01-07")) == CommandResult {
       stdout: "batch 0001: 4 reversed, 0 rejected, debits 1080.00, credits 165.10\n"
         + "bank file A: sequence 0000001 to 0000004, hash 0006400006\n",
+      stderr: account_warning("originals"),
     }
 
     expect saved_text("sent/0001/batch.ach") == ach_text(
@@ -945,6 +946,7 @@ test "a day's batches, with and without --ach, give the files that the bank expe
     expect run_command(ach_command("second", "2027-01-07")) == CommandResult {
       stdout: "batch 0002: 1 reversed, 7 rejected, debits 99999999.99, credits 0.00\n"
         + "bank file B: sequence 0000005 to 0000005, hash 0001100001\n",
+      stderr: account_warning("originals"),
     }
 
     expect saved_text("sent/0002/batch.ach") == ach_text(
@@ -962,8 +964,10 @@ test "a day's batches, with and without --ach, give the files that the bank expe
       "window_closed",
     ]
 
-    expect run_command(command("third", "2027-01-07"))
-      == CommandResult { stdout: "batch 0003: 1 reversed, 0 rejected, debits 0.00, credits 9.00\n" }
+    expect run_command(command("third", "2027-01-07")) == CommandResult {
+      stdout: "batch 0003: 1 reversed, 0 rejected, debits 0.00, credits 9.00\n",
+      stderr: account_warning("originals"),
+    }
 
     expect run_command("corrected fourth calendar sent --date 2027-01-07 --ach bank")
       == CommandResult {
@@ -990,9 +994,46 @@ test "a day's batches, with and without --ach, give the files that the bank expe
 
     expect run_command(ach_command("first", "2027-01-08")) == CommandResult {
       stdout: "batch 0005: 0 reversed, 4 rejected, debits 0.00, credits 0.00\nno bank file\n",
+      stderr: account_warning("originals"),
     }
 
     for name in ["0003", "0005"] { expect read_file("sent/{name}/batch.ach") is none }
+  })
+}
+
+fn account_warning(originals: Str) -> Text {
+  "reversals: {originals}: a trace number had lost its leading zero, and accounts may have too. "
+    + "Check this file's account numbers before the batch is sent\n"
+}
+
+test "only an original's lost zero causes the warning, once, even if no request names it"
+    with scenarios {
+  lost: [Str] = ["11000010000004", " 11000010000005\t"].filter(_ => each(true, false))
+  traces = lost + ["01000010000002", "1000010000003"]
+  request = each("", "R1,011000010000001,\n", "R1,11000010000001,\n")
+  with_ach_tool(() => {
+    var text = saved_text("originals")
+    for trace in traces {
+      text.add("{trace},2027-01-19,debit,011000015,77,Bo Diaz,5,checking,PPD\n")
+    }
+
+    write_file("originals", text)
+    write_file("first", "id,trace,amount\n{request}")
+    printed = run_command(each(command("first"), ach_command("first")))
+    expect printed.exit_code == 0
+    expect printed.stderr == if lost.is_empty() { "" } else { account_warning("originals") }
+  })
+}
+
+test "a run that stops or can't save doesn't warn about accounts" with scenarios {
+  with_ach_tool(() => {
+    write_file("originals", saved_text("originals").replace("011000010000001", "11000010000001"))
+    expect run_command(command("absent")) == refusal("absent: no such file or folder")
+
+    scenarios.main_host().edit_disk((edit disk) => disk.free_bytes = 0)
+    printed = run_command(command("first"))
+    expect printed.exit_code == 3 and printed.stderr.lines().size == 1
+    expect printed.stderr.starts_with("reversals: saving batch 0001: ")
   })
 }
 

@@ -6,7 +6,11 @@ pub type Match = missing | one(Original) | several
 // Where a trace number occurs among the originals.
 type Place = at(Size) | repeated
 
-pub type Originals { pub readonly all: List<Original>, places: Map<Text, Place> }
+pub type Originals {
+  pub readonly all: List<Original>,
+  pub readonly needed_zero: Bool,  // If a trace number did, the accounts may have lost zeros too.
+  places: Map<Text, Place>,
+}
   claim every trace: Text { is_place(@places.get(trace), @all, trace) }
 
 pub spec fn occurrences(originals: [Original], trace: Str) -> Int {
@@ -27,6 +31,7 @@ spec fn is_place(place: Place?, originals: [Original], trace: Str) -> Bool {
 pub fn Originals.new(take all: List<Original>) -> Originals {
   claim result.all == old all
 
+  needed_zero = all.any(original => has_lost_zero(original.trace))
   for edit original in all {
     if has_lost_zero(original.trace) { original.trace = restore_zero(original.trace) }
   }
@@ -38,7 +43,7 @@ pub fn Originals.new(take all: List<Original>) -> Originals {
     places[original.trace] = if places.has(original.trace) { :repeated } else { :at(index) }
   }
 
-  Originals { all, places }
+  Originals { all, needed_zero, places }
 }
 
 pub fn Originals.find(self, trace: Trace) -> Match {
