@@ -1080,6 +1080,147 @@ test "money that an earlier release reversed without the zero isn't reversed aga
   })
 }
 
+// Returns the id, the trace number and the reason of each of a batch's rejections.
+fn rejections_in(name: Str) -> List<Text> {
+  rows = csv.rows(saved_text("sent/{name}/rejected.csv"), ',') catch e { panic("{e}") }
+  rows[1..].map(row => "{csv.unescape_formula(row[0])} {csv.unescape_formula(row[1])} {row[3]}")
+}
+
+test "a day's batches, from files that a spreadsheet has saved, get back just the lost zeros"
+    with scenarios {
+  with_ach_tool(() => {
+    write_file(
+      "originals",
+      """
+        trace,date,direction,routing,account,name,amount,account_type,class
+        011000010000001,2027-01-05,debit,011000015,00420042,Ann Lee,120.00,checking,PPD
+        011000010000002,2027-01-04,credit,021000021,00770077,Bo Diaz,2500.00,checking,CCD
+        011000010000003,2027-01-06,debit,021000021,12345678901234,Cy Okafor,45.00,savings,PPD
+        001000010000007,2027-01-06,debit,021000021,00550055,Di Novak,10.00,checking,PPD
+        01100001000000A,2027-01-06,debit,021000021,00660066,Ed Sato,20.00,checking,PPD
+        007,2027-01-06,debit,021000021,00880088,Flo Berg,30.00,checking,PPD
+        """,
+    )
+    write_file(
+      "short.csv",
+      """
+        trace,date,direction,routing,account,name,amount,account_type,class
+        11000010000011,2027-01-06,debit,121000358,310031,Gil Roy,70.00,checking,PPD
+        11000010000012,2027-01-06,credit,121000358,320032,Hal Wu,8.50,savings,PPD
+        11000010000013,2027-01-06,debit,21000021,330033,Ida Kim,9.00,checking,PPD
+        01000010000014,2027-01-06,debit,121000358,340034,Jo Paz,11.00,checking,PPD
+        11000010000015,2026-12-29,debit,121000358,350035,Kit Moss,12.00,checking,PPD
+        """,
+    )
+    write_file("first", "id,trace,amount\nR1,11000010000001,\nR2, 11000010000002 ,1000.00\n")
+    write_file("second", "id,trace,amount\nR3,011000010000011,\nR4,11000010000012,\n")
+    write_file(
+      "third",
+      """
+        id,trace,amount
+        R5,1000010000007,
+        R6,01000010000007,
+        R7,1100001000000A,
+        R8,7,
+        R9,11000010000099,
+        R10,007,
+
+        """,
+    )
+    write_file(
+      "fourth",
+      """
+        id,trace,amount
+        R11,11000010000013,
+        R12,01000010000014,
+        R13,011000010000015,
+
+        """,
+    )
+    write_file(
+      "fifth",
+      """
+        id,trace,amount
+        20270107000001,11000010000003,15.00
+        020270107000001,11000010000003,5.00
+        """,
+    )
+    write_file("calendar", "date,kind\n2027-01-01,holiday\n2027-01-18,holiday\n")
+    write_file("spaced-bank.csv", bank_csv.replace("1123456789", `" 123456789"`))
+
+    expect run_command(command("first", "2027-01-07")) == CommandResult {
+      stdout: "batch 0001: 2 reversed, 0 rejected, debits 1000.00, credits 120.00\n",
+    }
+
+    expect Batch.from_json(saved_text("sent/0001/batch.json")).records.map(record => record.trace)
+      == ["011000010000001", "011000010000002"]
+
+    expect run_command("short.csv second calendar sent --date 2027-01-07 --ach bank")
+      == CommandResult {
+        stdout: "batch 0002: 2 reversed, 0 rejected, debits 8.50, credits 70.00\n"
+          + "bank file B: sequence 0000003 to 0000004, hash 0024200070\n",
+        stderr: account_warning("short.csv"),
+      }
+
+    expect saved_text("sent/0002/batch.ach") == ach_text(
+      lines: [
+        "101 0110000151123456789270107    B094101First Example Bank     Acme Payroll                   ",
+        "5200Acme Payroll                        1123456789PPDREVERSAL        270107   1011000010000001",
+        "622121000358310031           0000007000011000010000011Gil Roy                 0011000010000003",
+        "637121000358320032           0000000850011000010000012Hal Wu                  0011000010000004",
+        "820000000200242000700000000008500000000070001123456789                         011000010000001",
+        "9000001000001000000020024200070000000000850000000007000                                       ",
+      ],
+      fillers: 4,
+    )
+
+    expect run_command(command("third", "2027-01-07")) == CommandResult {
+      stdout: "batch 0003: 1 reversed, 5 rejected, debits 0.00, credits 30.00\n",
+    }
+
+    expect rejections_in("0003") == [
+      "R5 1000010000007 no_original",
+      "R6 01000010000007 no_original",
+      "R7 1100001000000A no_original",
+      "R8 7 no_original",
+      "R9 011000010000099 no_original",
+    ]
+
+    expect run_command("short.csv fourth calendar sent --date 2027-01-07 --ach bank")
+      == CommandResult {
+        stdout: "batch 0004: 0 reversed, 3 rejected, debits 0.00, credits 0.00\n"
+          + "no bank file\n",
+        stderr: account_warning("short.csv"),
+      }
+
+    expect rejections_in("0004") == [
+      "R11 011000010000013 bad_routing",
+      "R12 01000010000014 bad_trace",
+      "R13 011000010000015 window_closed",
+    ]
+
+    expect run_command(ach_command("fifth", "2027-01-07")) == CommandResult {
+      stdout: "batch 0005: 2 reversed, 0 rejected, debits 0.00, credits 20.00\n"
+        + "bank file E: sequence 0000006 to 0000007, hash 0004200004\n",
+    }
+
+    expect saved_text("sent/0005/batch.ach") == ach_text(
+      lines: [
+        "101 0110000151123456789270107    E094101First Example Bank     Acme Payroll                   ",
+        "5200Acme Payroll                        1123456789PPDREVERSAL        270107   1011000010000001",
+        "63202100002112345678901234   0000001500011000010000003Cy Okafor               0011000010000006",
+        "63202100002112345678901234   0000000500011000010000003Cy Okafor               0011000010000007",
+        "820000000200042000040000000000000000000020001123456789                         011000010000001",
+        "9000001000001000000020004200004000000000000000000002000                                       ",
+      ],
+      fillers: 4,
+    )
+
+    expect stop_message(command("fifth", "2027-01-07") + " --ach spaced-bank.csv")
+      .contains("spaced-bank.csv")
+  })
+}
+
 // Each step is a run, and whether staff first withdraw the newest batch.
 fn compare_with_model(entries: [Entry], steps: [(Run, Bool)]) {
   with_tool(() => {
