@@ -1238,7 +1238,8 @@ fn compare_with_model(entries: [Entry], steps: [(Run, Bool)]) {
         continue
       }
 
-      expect run_command(arguments) == CommandResult { stdout: output.summary }
+      stderr: Text = if output.warns { account_warning("originals") } else { "" }
+      expect run_command(arguments) == CommandResult { stdout: output.summary, stderr }
       expect saved_text("sent/latest.txt") == "{output.name}\n"
       expect saved_text("sent/{output.name}/batch.json") == output.batch
       expect read_file("sent/{output.name}/batch.ach") == output.bank_file

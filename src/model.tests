@@ -23,9 +23,10 @@ pub data Entry {
   is_savings: Bool,
   class: Class,
   flaw: Flaw?,
+  drops_zero: Bool,
 }
 
-pub data Ask { id: Id, trace: Trace, cents: AskedCents? }
+pub data Ask { id: Id, trace: Trace, cents: AskedCents?, drops_zero: Bool }
 pub data Run { asks: [Ask; 5], day: Day, window: Length?, holidays: [Day; 2], has_ach: Bool }
 
 data Sent { id: Id, entry: Entry, cents: Int, batch: Int }
@@ -41,7 +42,14 @@ pub type Model {
 pub data Stop { message: Text }
 
 // What a run prints and saves. Each row of the report has just its first four cells.
-pub data Output { name: Text, summary: Text, batch: Text, report: List<Text>, bank_file: Text? }
+pub data Output {
+  name: Text,
+  summary: Text,
+  warns: Bool,
+  batch: Text,
+  report: List<Text>,
+  bank_file: Text?,
+}
 
 pub fn date(day: Day) -> Text {
   if day <= 8 { "2028-02-{21 + day}" } else { "2028-03-0{day - 8}" }
@@ -59,10 +67,19 @@ fn trace_text(trace: Trace) -> Text {
   if trace == 4 { "4" } else { "01100001000000{trace}" }
 }
 
-// In the report, `mark` comes before a cell that a spreadsheet would change.
-fn Ask.row(self, mark: Str = "") -> Text {
-  trace = if @trace == 4 { "4" } else { "{mark}{trace_text(@trace)}" }
-  "{mark}R{@id},{trace},{@cents.map(cents => money(cents)) else ""}"
+// Only the input files ever lack the zero. Trace number 4 has none to lose.
+fn trace_cell(trace: Trace, drops_zero: Bool) -> Text {
+  if drops_zero and trace != 4 { "1100001000000{trace}" } else { trace_text(trace) }
+}
+
+fn Ask.amount(self) -> Text { @cents.map(cents => money(cents)) else "" }
+
+fn Ask.row(self) -> Text { "R{@id},{trace_cell(@trace, @drops_zero)},{@amount()}" }
+
+// A ' comes before a cell that a spreadsheet would change.
+fn Ask.report_row(self) -> Text {
+  trace = if @trace == 4 { "4" } else { "'{trace_text(@trace)}" }
+  "'R{@id},{trace},{@amount()}"
 }
 
 // The first eight digits of the routing number.
@@ -87,7 +104,8 @@ pub fn originals_csv(entries: [Entry]) -> Text {
     }
 
     class = if entry.flaw is :class { "ARC" } else { classes[entry.class] }
-    "{trace_text(entry.trace)},{date(entry.day)},{direction(entry.is_debit)},{entry.routing()},"
+    trace = trace_cell(entry.trace, entry.drops_zero)
+    "{trace},{date(entry.day)},{direction(entry.is_debit)},{entry.routing()},"
       + "{entry.account()},N{entry.trace},{money(entry.cents)},{account_type},{class}\n"
   })
 
@@ -232,7 +250,7 @@ pub fn Model.run(edit self, run: Run) -> Output {
   start = @sent.size
   var report: List<Text> = ["id,trace,amount,reason"]
   for ask in run.asks {
-    if @answer(ask, run) is some(reason) { report.push("{ask.row(mark: "'")},{reason}") }
+    if @answer(ask, run) is some(reason) { report.push("{ask.report_row()},{reason}") }
   }
 
   @batch_days.push(run.day)
@@ -253,6 +271,7 @@ pub fn Model.run(edit self, run: Run) -> Output {
     name,
     summary: "batch {name}: {records.size} reversed, {report.size - 1} rejected, "
       + "debits {debits}, credits {credits}\n{bank_line}",
+    warns: @entries.any(entry => entry.drops_zero and entry.trace != 4),
     batch: "\{\"date\":\"{date(run.day)}\",\"records\":[{records.map(sent => sent.json()).join(",")}],"
       + "\"totals\":\{\"records\":{records.size},\"debits\":{debits},\"credits\":{credits}}}\n",
     report,
