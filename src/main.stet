@@ -422,6 +422,7 @@ fn run(options: Options) {
     :by_ach => sheets.read_ach_originals(text)
   })
 
+  needed_zero = originals.needed_zero  // Read now, so the originals can be freed before the save.
   requests = load_requests(options.requests.path())
   days = load_calendar(options.calendar.path(), options.date.year)
   window = Window.new(days, options.date, options.window)
@@ -474,7 +475,7 @@ fn run(options: Options) {
 
   Console.print(summary(name, outcome))
   if delivery is :by_ach { Console.print(ach_summary(ach_file)) }
-  if originals.needed_zero { warn_about_accounts(options.originals.path()) }
+  if needed_zero { warn_about_accounts(options.originals.path()) }
 }
 
 fn warn_about_accounts(originals: Path) {

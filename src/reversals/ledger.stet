@@ -1,7 +1,7 @@
 // Remembers what has been reversed, in this batch and in earlier ones.
 import maps
 import ./batch { Batch }
-import ./entries { RequestId, Reversal, Trace, restore_zero }
+import ./entries { RequestId, Reversal, Trace, has_lost_zero, restore_zero }
 
 pub type Ledger {
   pub readonly reversals: Map<Text, Reversal> = Map(),  // The key is the request's id.
@@ -78,7 +78,11 @@ pub fn Ledger.add(edit self, reversal: Reversal) {
   @reversals[reversal.request] = reversal
 
   // Earlier releases saved trace numbers without their lost zero, and that money is still gone.
-  @cents_by_trace.get_or_insert(restore_zero(reversal.trace), 0) += reversal.amount.units
+  if has_lost_zero(reversal.trace) {
+    @cents_by_trace.get_or_insert(restore_zero(reversal.trace), 0) += reversal.amount.units
+  } else {
+    @cents_by_trace.get_or_insert(reversal.trace, 0) += reversal.amount.units
+  }
 }
 
 // Two records are for the same request, so they can't both have come from this library.

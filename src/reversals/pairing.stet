@@ -31,14 +31,15 @@ spec fn is_place(place: Place?, originals: [Original], trace: Str) -> Bool {
 pub fn Originals.new(take all: List<Original>) -> Originals {
   claim result.all == old all
 
-  needed_zero = all.any(original => has_lost_zero(original.trace))
-  for edit original in all {
-    if has_lost_zero(original.trace) { original.trace = restore_zero(original.trace) }
-  }
-
-  var places = Map<Text, Place>()
-  for index, original in all {
+  var places = Map<Text, Place>(), needed_zero = false
+  for index, edit original in all {
     invariant every trace: Text { is_place(places.get(trace), all[..index], trace) }
+
+    if has_lost_zero(original.trace) {
+      // allow(slow-guard): it only reads the 15 digits.
+      original.trace = restore_zero(original.trace)
+      needed_zero = true
+    }
 
     places[original.trace] = if places.has(original.trace) { :repeated } else { :at(index) }
   }
@@ -56,7 +57,9 @@ pub fn Originals.find(self, trace: Trace) -> Match {
     }
   }
 
-  match @places.get(trace) {
+  // The test spares most trace numbers a copy.
+  place = if has_lost_zero(trace) { @places.get(restore_zero(trace)) } else { @places.get(trace) }
+  match place {
     none => :missing
     some(:at(index)) => :one(@all[index])
     some(:repeated) => :several

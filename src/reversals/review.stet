@@ -1,7 +1,7 @@
 // Decides whether one request may be carried out.
 import ./ach { Delivery }
 import ./calendar { Window }
-import ./entries { Amount, Original, Request, Reversal, restore_zero }
+import ./entries { Amount, Original, Request, Reversal }
 import ./ledger { Ledger, reversed }
 import ./pairing { Originals, occurrences }
 
@@ -154,7 +154,7 @@ pub fn review(
 
   if ledger.has(request.id) { return :rejected(:repeated_request) }
 
-  found = match originals.find(restore_zero(request.trace)) {
+  found = match originals.find(request.trace) {
     :missing => return :rejected(:no_original)
     :several => return :rejected(:several_originals)
     :one(only) => only
