@@ -412,6 +412,11 @@ fn ach_summary(ach_file: BankFile?) -> Text {
 
 fn run(options: Options) {
   claim if succeeds { save returned _ and io.save returned _ }
+  claim if succeeds {
+    any builder.build(given, _, _, _, _) returned _ {
+      (warn_about_accounts called) == given.needed_zero
+    }
+  }
 
   var sender: Sender? = none
   if options.ach is some(file) { sender = load(file.path(), text => sheets.read_sender(text)) }

@@ -31,11 +31,28 @@ fn is_all_visible(text: Str) -> Bool {
 
 // A trace number has 15 digits, but a spreadsheet drops the first if it's 0.
 pub fn has_lost_zero(trace: Str) -> Bool {
+  claim result == lacks_zero(trace)
+
   trace.size == 14 and trace[0] != '0' and trace.bytes.all(byte => byte.is_digit())
 }
 
 pub fn restore_zero(trace: Trace) -> Trace {
+  claim result == in_full(trace)
+
   if has_lost_zero(trace) { "0{trace}" } else { trace }
+}
+
+// The same two rules, as claims state them.
+pub spec fn lacks_zero(trace: [u8]) -> Bool {
+  trace.size == 14 and '1' <= trace[0] <= '9' and ach.are_digits(trace)
+}
+
+pub spec fn in_full(trace: Str) -> Text {
+  // Either nothing changes, or one zero in front makes it 15 digits.
+  claim result == trace or (ach.is_valid_trace(result) and result.bytes == ['0'] + trace.bytes)
+  claim not lacks_zero(result)
+
+  if lacks_zero(trace) { "0{trace}" } else { trace }
 }
 
 pub type Direction = debit | credit

@@ -1,7 +1,7 @@
 // Decides whether one request may be carried out.
 import ./ach { Delivery }
 import ./calendar { Window }
-import ./entries { Amount, Original, Request, Reversal }
+import ./entries { Amount, Original, Request, Reversal, in_full }
 import ./ledger { Ledger, reversed }
 import ./pairing { Originals, occurrences }
 
@@ -39,7 +39,7 @@ pub spec fn carries_out(
   window: Window,
 ) -> Bool {
   record.request == request.id
-    and record.trace == request.trace
+    and record.trace == in_full(request.trace)
     and occurrences(originals, record.trace) == 1
     and record.original_date.day_number() <= window.batch_date.day_number()
     and age(record.original_date.day_number(), window) <= window.length
@@ -67,10 +67,10 @@ pub spec fn Reason.applies(
 ) -> Bool {
   match self {
     :repeated_request => is_repeat
-    :no_original => occurrences(originals, request.trace) == 0
-    :several_originals => occurrences(originals, request.trace) > 1
+    :no_original => occurrences(originals, in_full(request.trace)) == 0
+    :several_originals => occurrences(originals, in_full(request.trace)) > 1
     else => any original in originals {
-      original.trace == request.trace
+      original.trace == in_full(request.trace)
         and @applies_to(original, cents_asked(request, original), window, delivery, cents_reversed)
     }
   }
@@ -129,7 +129,7 @@ pub fn review(
   delivery: Delivery = :by_hand,
 ) -> Verdict {
   spec is_repeat = ledger.reversals.has(request.id)
-  spec so_far = reversed(ledger.reversals, request.trace)
+  spec so_far = reversed(ledger.reversals, in_full(request.trace))
 
   claim if result is :accepted(record) {
     not is_repeat and carries_out(record, request, originals.all, window)
@@ -185,4 +185,42 @@ pub fn review(
   }
 
   :accepted(found.reversal(request.id, amount))
+}
+
+// A request gets the same answer whether or not its trace number, or any original's, has lost its
+// zero.
+pub proof fn lost_zeros_change_no_verdict(
+  request: Request,
+  originals: List<Original>,
+  mangled_request: Request,
+  mangled_originals: List<Original>,
+  window: Window,
+  ledger: Ledger,
+  delivery: Delivery,
+) {
+  require may_become(request.trace, mangled_request.trace)
+  require mangled_request == Request { ..request, trace: mangled_request.trace }
+  require mangled_originals.size == originals.size
+  require every index, mangled in mangled_originals {
+    may_become(originals[index].trace, mangled.trace)
+      and mangled == Original { ..originals[index], trace: mangled.trace }
+  }
+
+  claim review(mangled_request, Originals.new(mangled_originals), window, ledger, delivery)
+    == review(request, Originals.new(originals), window, ledger, delivery)
+
+  whole = Originals.new(originals)
+  restored = Originals.new(mangled_originals)
+  prove in_full(mangled_request.trace) == in_full(request.trace)
+  prove every index, mangled in mangled_originals {
+    in_full(mangled.trace) == in_full(originals[index].trace)
+  }
+
+  prove restored.all == whole.all
+}
+
+// A spreadsheet leaves the trace number alone, or it's 15 digits and loses its only leading zero.
+spec fn may_become(trace: [u8], mangled: [u8]) -> Bool {
+  mangled == trace
+    or (ach.is_valid_trace(trace) and trace[0] == '0' and trace[1] != '0' and mangled == trace[1..])
 }

@@ -6,7 +6,7 @@ import ./ach { AccountType, EntryClass, Sender }
 import ./builder { Rejection }
 import ./calendar { Calendar }
 import ./entries { Original, Request, restore_zero }
-import ./pairing { Originals }
+import ./pairing { Originals, are_restored }
 
 const cell_padding = ascii_set(" \t")  // This is what `trim_cells` removes.
 
@@ -17,7 +17,7 @@ fn read_rows<T: Csv + Owned>(text: Str) -> List<T> {
 }
 
 pub fn read_originals(text: Str) -> Originals {
-  claim if read_rows<Original>(text) returns rows { succeeds and result.all == rows }
+  claim if read_rows<Original>(text) returns rows { succeeds and are_restored(result.all, rows) }
 
   Originals.new(read_rows<Original>(text))
 }
