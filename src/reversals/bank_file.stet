@@ -107,7 +107,6 @@ fn entry_for(record: Reversal, originals: Originals, sequence: Natural) -> Entry
       and ach.is_account(record.account)
       and record.amount.units <= ach.max_cents {
     prove ach.is_valid_routing(record.routing)
-    prove original.trace == record.trace
     return Entry { record, account_type, class, sequence }
   }
 

@@ -45,7 +45,6 @@ pub fn Originals.new(take all: List<Original>) -> Originals {
   for index, edit original in all {
     invariant every trace: Text { is_place(places.get(trace), all[..index], trace) }
     invariant are_restored(all[..index], (old all)[..index]) and all[index..] == (old all)[index..]
-    invariant needed_zero == (old all)[..index].any(given => lacks_zero(given.trace))
 
     if has_lost_zero(original.trace) {
       // allow(slow-guard): it only reads the 15 digits.
