@@ -27,6 +27,10 @@ Each file is CSV, with these columns named in its first row. Dates are written a
 | Requests | `id` (your own, and never reused), `trace`, `amount` (blank for the original's whole amount). If the file would end in the comma before a blank amount, or in spaces or tabs after that comma, it needs a line break, or the run takes it to be cut short |
 | Calendar | `date`, `kind` (`holiday` or `business`). A weekday that isn't listed is a business day. It needs a row, of either kind, in the year of `--date` |
 
+A spreadsheet drops the 0 that many trace numbers begin with. So in the originals and the requests, a trace number of exactly 14 digits, the first of which isn't 0, is read with a 0 in front, and the run's files show all 15 digits. If an earlier release saved a reversal under the 14 digits, it still counts against that original. Every other trace number is exact text, so 7 isn't 007, and one that has lost two zeros has to be retyped. Nothing is added to an id, a routing number or an account.
+
+**An account may have lost zeros too, and nobody can tell how many.** If any original's trace number needed its zero, a run that succeeds prints one line on standard error that names the originals file. Check that file's account numbers before you send the batch, and withdraw the batch if they're wrong. The requests alone never cause this line.
+
 ### Output
 `batch.json` has the batch's `date`, its `records`, and its control `totals`: the number of records, and the sums of the debits and of the credits among them.
 
@@ -57,7 +61,7 @@ This prints a second line, `bank file A: sequence 0000001 to 0000002, hash 00032
 
 **A bank may refuse a partial reversal,** such as the 1000.00 of 2500.00 above, so ask yours before you send one. Later runs count it as sent, whatever the bank does with it.
 
-FILE is CSV with exactly one row, all in printable ASCII: `bank_routing` (a valid routing number), `bank_name` (1 to 23 characters), `company_name` (1 to 16) and `company_id` (exactly 10). The originals then also need the columns `account_type` and `class`. If either file breaks this, the run stops and names it.
+FILE is CSV with exactly one row, all in printable ASCII: `bank_routing` (a valid routing number), `bank_name` (1 to 23 characters), `company_name` (1 to 16) and `company_id` (exactly 10). A `company_id` can't start with a space, even in quotes, though some banks issue such ids. The originals then also need the columns `account_type` and `class`. If either file breaks this, the run stops and names it.
 
 These reasons follow the others in `rejected.csv`. Such a request uses up neither its id nor any money, so it can be made again once the original is corrected.
 
@@ -79,10 +83,11 @@ If something doesn't fit the file, the run stops, saves nothing and says what it
 - **An older copy of the whole folder.** The reversals of the batches that it lacks can be sent again.
 - **A folder that loses `latest.txt` with its newest batch,** or loses that batch while the file is absent or behind. That batch's reversals can be sent again.
 - **An incomplete year of holidays.** One row in the year is enough, so a batch can be dated on a holiday that isn't listed.
+- **An account that lost zeros while no original's trace number needed one.** There's no warning then, and the reversal goes to the account as it's written.
 - **A cut elsewhere in a file.** Whole rows can be lost, and 30.00 can become 3.
 
 ## The library
-It's in src/reversals/, and touches no files. Start with `build`, in builder.stet. To make an `Original` or a `Request` from outside text, check it with `InputTrace.of` and `InputId.of`. The checks on the folder, the order of dates, the calendar's year and a cut in the requests are the command's. For the last two, a caller can use `sheets.lists_year` and `sheets.ends_before_amount`.
+It's in src/reversals/, and touches no files. Start with `build`, in builder.stet. To make an `Original` or a `Request` from outside text, check it with `InputTrace.of` and `InputId.of`. The library puts back a lost zero itself, and `Originals.needed_zero` says whether an original needed one. A `Rejection` holds the request as it was given. The checks on the folder, the order of dates, the calendar's year and a cut in the requests are the command's. For the last two, a caller can use `sheets.lists_year` and `sheets.ends_before_amount`.
 
 For a bank file, read the originals with `sheets.read_ach_originals`, pass `:by_ach` to `builder.build`, and give its batch to `bank_file.build`.
 
@@ -118,7 +123,9 @@ For any originals, requests, holidays and earlier batches that the library is gi
 - A batch never takes the total reversed against an original, earlier batches included, above its amount.
 - No request id is carried out twice.
 - Each request row gets exactly one answer, in order, even if rows are identical. It's carried out if no reason applies in its turn, and otherwise it's rejected with the first reason that does. That reason is still true once the batch is finished.
-- A ledger that's made from a list of batches counts each of their records once. It refuses a batch only if a request id is repeated.
+- In its turn, a request gets the same answer whether or not its trace number, or any original's, has lost its zero.
+- A trace number in the originals or the records is the one that was given, with a 0 in front just if that was 14 digits and didn't start with 0. No other field of an original changes, and nor does a request's id. `Originals.new` sets `needed_zero` just if it added a zero.
+- A ledger that's made from a list of batches counts each of their records once, under its trace number with any lost zero put back. It refuses a batch only if a request id is repeated.
 - The control totals equal the count and the sums of the records, and the batch's JSON reads back as the same batch.
 - Building a batch reports no failure for up to 9 million requests against originals of up to 10 billion each. Beyond that, it refuses a batch whose totals would overflow.
 
@@ -128,7 +135,7 @@ For any bank file that the library builds:
 - Every line is 94 printable ASCII characters and a line feed, and lines of 9s fill the last block of ten.
 - The sequences and the modifier follow from the numbers of earlier records and batches that it's given.
 
-These rules know an original by its trace number and a request by its id, as exact text. So if 007 is later written as 7, it's a new one. They also take the batch's date and the holidays as given.
+These rules know an original by its trace number and a request by its id, as exact text apart from that one zero. So if 007 is later written as 7, it's a new one. They also take the batch's date and the holidays as given.
 
 Of the command, whenever it builds a batch:
 - The library gets the originals and requests that were read from the files named, and a window made from `--date`, `--window` and the calendar file. It applies the five reasons for ACH just if `--ach` is given. The business days are exactly the weekdays that no row of that file makes a holiday.
@@ -139,6 +146,7 @@ Of the command, whenever it builds a batch:
 - If `latest.txt` names a batch that isn't in the folder, it saves only if `--withdrawn` gives that number, and then under that number.
 - The batch that it saves isn't dated before the one that it follows.
 - It writes `latest.txt` only after the batch is saved, and for that batch's number. A run that succeeds has done both.
+- A run that succeeds gives the warning about accounts just if the originals' `needed_zero` is set.
 
 Those proofs start from the options, the rows and `latest.txt` as they were parsed, and from what the disk returned. They stop at the calls that write the files, and don't say that a run gets that far.
 
@@ -146,9 +154,10 @@ Those proofs start from the options, the rows and `latest.txt` as they were pars
 
 **Only tested:**
 - Parsing the command line, the CSV files and `latest.txt`, the default window, and the text of `latest.txt`, the report, the summary and the messages.
+- That the report shows a trace number with its zero put back, and that the warning about accounts is one line on standard error, names the originals file and never comes from a run that fails.
 - That a run stops at a calendar with no row in its year, at requests that are cut short, at a missing checksum, and at a `--withdrawn` that isn't allowed.
 - The rest of a bank file: the names, the dates, the sender's fields, the fixed text, and the order of its sections and entries. Also that it's refused only if something doesn't fit.
 - Working out and comparing checksums, how the folder's paths are spelled and its numbered names counted, that the listing skips only unfinished saves, and that a link out of the folder stops the run.
 - That a valid run saves its batch, that two runs take turns, and that a crash leaves a whole batch with its `batch.ach` or none, and a whole `latest.txt` that hasn't moved on to an unsaved batch.
 
-Three tests compare generated series of runs and withdrawals, each run with its own date, window, calendar and requests, and with or without `--ach`, with a separate model of the whole command, in src/model.tests.
+Three tests compare generated series of runs and withdrawals, each run with its own date, window, calendar and requests, with or without `--ach` and lost zeros, with a separate model of the whole command, in src/model.tests.
