@@ -27,3 +27,31 @@ Each of these was tried, and can send money that shouldn't be sent. They're wors
 These only stop a run or reject a request, so they were left, and NOTES.md now gives them: a subfolder called 2026, two extra columns with one name, and a reused trace number.
 
 Batches from before this review may hold an id with a ' or an invisible character, from bug 2. Look for any, since that request may have been paid twice, and would look new if it came again without the mark.
+
+## 2027-01-07, second review: the bank file and the lost zero
+Tried on the built program: odd headers, amounts, dates, names and options; files that were cut short or piped in; the report given back as requests; links and odd names for the folder and in it; withdrawals; 40 runs at once; 300 kills during a run with `--ach`; the largest totals; and 2 million records, which took 14 s for two runs. Some 23,000 generated runs, with withdrawals and lost zeros, agreed with a model that was written for this review, and so did every byte of their 6,113 bank files.
+
+### Bugs
+None was found that loses data or gives a wrong batch. There's one small one.
+
+1. **A folder that's given as `sent/.` is refused.** With sound inputs and an empty folder, the run should save batch 0001, as it does for `sent`, `sent/./`, or `.` from inside. It exits 2 with `(an invalid path, such as one with a name that's empty, . or .., or contains a slash): the path or the operation is invalid`, which doesn't say which path. Nothing is written.
+
+### For the owner to decide
+Each of these was tried. They're worst first.
+
+| What was tried | What happened | The alternative |
+|-|-|-|
+| Batch 0002, for 30.00 of a 100.00 original, was withdrawn and replaced by one for all 100.00. The replacement was moved away, the run said to put 0002 back, and the withdrawn one was put back by mistake | Its checksum passed, and a request for 70.00 was carried out with no warning. So 170.00 is sent | Keep the newest checksum in `latest.txt`, with the number |
+| Without `--ach`, a fully reversed original came back in both files as `1.1E+13`, `11000010000001.00` or `'011000010000001`, or with two zeros lost, and a new request named it | It was reversed in full again, with no warning. README.md says that a trace number that lost two zeros has to be retyped, but only `--ach` enforces that | Warn of any trace number that isn't 15 digits, or give `bad_trace` in every run |
+| An account was `1.23457E+11`, as a spreadsheet saves a long number, or `'0042` or `N/A` | It was accepted for `batch.ach`, with no warning | Give `bad_account` unless it's only letters, digits, hyphens and spaces |
+| Account 0042 was 42, while the trace number was whole or didn't begin with 0 | The reversal went to 42, with no warning. Without `--ach`, so did one to a routing number of eight digits | Warn of any routing number of eight digits too. That catches some of these files |
+| An original had lost its zero, and `latest.txt` couldn't be written | The run exited 3 and said to keep the batch. Its `batch.ach` went to account 42, and there was no warning about accounts | Warn whenever the batch is saved. This is the open question in NOTES.md |
+| A request for 30.00 came again, with its id 007 as 7, R1 as r1, or Büro with its accent as a separate character | It was paid again | Stop at an id that differs from a used one only in those ways |
+| Two requests in a row had a ditto mark, `"`, as their note | CSV takes the two marks for one quoted cell, so the second request was in neither the batch nor the report | Stop at a line break inside a cell of the requests |
+| On January 4, 2027, the calendar had only 2027's holidays, and the original was dated December 24 | Christmas counted as a business day, so a request on its last day was rejected as `window_closed` | Require a row in each year that the window reaches |
+| A run lacked `--ach`, and was made again with it | The second batch had no records and no bank file, and the first still counted as sent. With both removed, neither `--withdrawn 1` nor `--withdrawn 2` was allowed | Let `--withdrawn` take several batches, or say in README.md how to set `latest.txt` by hand |
+| The originals also listed an entry of an earlier `batch.ach`, under the number that ends its line | That number, 011000010000001, was also its original's, as in README.md's example. So the next request got `several_originals` | Ask the bank whether the sequence needs a range of its own |
+
+The gaps that the owner has already accepted behave as README.md and NOTES.md say: an older copy of the folder, a `latest.txt` that's lost with its batch, a holiday that isn't listed, 30.00 cut to 3, a longer `--window` and a reused trace number.
+
+Not tried: a folder that several machines share. `stet doc io.lock` says that on NFS and SMB, a lock on a folder may only keep out runs on the same machine.
