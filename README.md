@@ -82,6 +82,7 @@ If something doesn't fit the file, the run stops, saves nothing and says what it
 ### What can still pass unnoticed
 - **An older copy of the whole folder.** The reversals of the batches that it lacks can be sent again.
 - **A folder that loses `latest.txt` with its newest batch,** or loses that batch while the file is absent or behind. That batch's reversals can be sent again.
+- **A withdrawn batch that's put back in place of its replacement,** while that's the newest. Its checksum still matches, so the replacement's reversals can be sent again.
 - **An incomplete year of holidays.** One row in the year is enough, so a batch can be dated on a holiday that isn't listed.
 - **An account that lost zeros while no original's trace number needed one.** There's no warning then, and the reversal goes to the account as it's written.
 - **A cut elsewhere in a file.** Whole rows can be lost, and 30.00 can become 3.
@@ -123,9 +124,10 @@ For any originals, requests, holidays and earlier batches that the library is gi
 - A batch never takes the total reversed against an original, earlier batches included, above its amount.
 - No request id is carried out twice.
 - Each request row gets exactly one answer, in order, even if rows are identical. It's carried out if no reason applies in its turn, and otherwise it's rejected with the first reason that does. That reason is still true once the batch is finished.
-- In its turn, a request gets the same answer whether or not its trace number, or any original's, has lost its zero.
-- A trace number in the originals or the records is the one that was given, with a 0 in front just if that was 14 digits and didn't start with 0. No other field of an original changes, and nor does a request's id. `Originals.new` sets `needed_zero` just if it added a zero.
-- A ledger that's made from a list of batches counts each of their records once, under its trace number with any lost zero put back. It refuses a batch only if a request id is repeated.
+- A request gets the same answer whether or not its trace number, or any original's, has lost its one leading zero.
+- In the originals and the records, a trace number of 14 digits that doesn't start with 0 gets a zero, and no other does. Nothing else in an original changes, and nor does a request's id.
+- `Originals.needed_zero` is true if any original got a zero, and false otherwise.
+- Each record of an earlier batch counts once against its original, even if it was saved without its zero. The `Ledger` refuses a batch only if a request id is repeated.
 - The control totals equal the count and the sums of the records, and the batch's JSON reads back as the same batch.
 - Building a batch reports no failure for up to 9 million requests against originals of up to 10 billion each. Beyond that, it refuses a batch whose totals would overflow.
 
@@ -133,31 +135,37 @@ For any bank file that the library builds:
 - Each of the batch's records is on exactly one entry line, and there are no others. That line has its routing number, account, direction, amount and trace number, with its original's account type, in a section for its original's class.
 - Each section's count, hash, debits and credits are those of its own lines. The file's are those of the batch, and its counts of sections and blocks are true.
 - Every line is 94 printable ASCII characters and a line feed, and lines of 9s fill the last block of ten.
-- The sequences and the modifier follow from the numbers of earlier records and batches that it's given.
+- The sequences carry on from the count of earlier records, and the modifier from the count of that date's earlier batches. The caller gives both counts.
 
-These rules know an original by its trace number and a request by its id, as exact text apart from that one zero. So if 007 is later written as 7, it's a new one. They also take the batch's date and the holidays as given.
+These rules know an original by its trace number and a request by its id, as exact text apart from that one zero. So if a spreadsheet later turns 007 into 7, or a trace number into 1.1E+13, it counts as a new one, and the money can be reversed again. Only `--ach` rejects a trace number that isn't 15 digits. The rules also take the accounts, the batch's date and the holidays as given.
 
 Of the command, whenever it builds a batch:
-- The library gets the originals and requests that were read from the files named, and a window made from `--date`, `--window` and the calendar file. It applies the five reasons for ACH just if `--ach` is given. The business days are exactly the weekdays that no row of that file makes a holiday.
+- The library gets the originals and requests that were read from the files named, and a window made from `--date`, `--window` and the calendar file.
+- The business days are exactly the weekdays that the calendar file doesn't list as holidays.
+- The five reasons for ACH apply with `--ach`, and never without it.
 - What's already been reversed comes from the `batch.json` of every numbered batch in the folder, and from nothing else.
-- The folder and its subfolders have no other `batch.json`, and no name that starts with the next batch's number. In a subfolder, a CSV file or a longer number is allowed.
-- It saves at most once, under the next number. What it saves is the batch that was built, and the report of that batch's rejections.
-- With `--ach`, the one call that saves a batch with records is also given that batch's bank file. The file was built for the sender that `--ach` names, and counting the records and dates of every numbered batch. Without the option, there's no such file.
+- Apart from what a crashed save left behind, the folder and its subfolders have no other `batch.json`, and no name that starts with the next batch's number. In a subfolder, a CSV file or a longer number is allowed.
+- It saves at most once, under the next number. What it saves is the batch that was built, and a report that's made from that batch's rejections.
+- With `--ach`, if the batch has records, its bank file is built first and goes into the same save. The file is from the sender that `--ach` names, and its sequences and modifier count every numbered batch. Without the option, there's no such file.
 - If `latest.txt` names a batch that isn't in the folder, it saves only if `--withdrawn` gives that number, and then under that number.
 - The batch that it saves isn't dated before the one that it follows.
 - It writes `latest.txt` only after the batch is saved, and for that batch's number. A run that succeeds has done both.
-- A run that succeeds gives the warning about accounts just if the originals' `needed_zero` is set.
+- A run that succeeds warns about accounts if `Originals.needed_zero` is true, and otherwise doesn't.
 
 Those proofs start from the options, the rows and `latest.txt` as they were parsed, and from what the disk returned. They stop at the calls that write the files, and don't say that a run gets that far.
 
-**Checked at run time:** the control totals and the checksum of each earlier batch, as it's read. Nothing checks an earlier `rejected.csv`, since no run reads it.
+**Checked at run time:** the control totals and the checksum of each earlier batch, as it's read. Nothing checks an earlier `rejected.csv` or `batch.ach`, since no run reads them.
 
 **Only tested:**
-- Parsing the command line, the CSV files and `latest.txt`, the default window, and the text of `latest.txt`, the report, the summary and the messages.
-- That the report shows a trace number with its zero put back, and that the warning about accounts is one line on standard error, names the originals file and never comes from a run that fails.
+- Parsing the command line, the CSV files and `latest.txt`, the default window, and the text of `latest.txt`, the summary and the messages.
+- That with `--ach`, each row of the originals reaches the library intact, with its account type and class. Without the option, that's proved from the parsed rows.
+- That `rejected.csv` lists every rejection, with its reason and with any lost zero put back.
+- That a lost zero in the originals file sets `needed_zero`, and that the warning about accounts is one line on standard error, names that file and never comes from a run that fails.
 - That a run stops at a calendar with no row in its year, at requests that are cut short, at a missing checksum, and at a `--withdrawn` that isn't allowed.
 - The rest of a bank file: the names, the dates, the sender's fields, the fixed text, and the order of its sections and entries. Also that it's refused only if something doesn't fit.
 - Working out and comparing checksums, how the folder's paths are spelled and its numbered names counted, that the listing skips only unfinished saves, and that a link out of the folder stops the run.
-- That a valid run saves its batch, that two runs take turns, and that a crash leaves a whole batch with its `batch.ach` or none, and a whole `latest.txt` that hasn't moved on to an unsaved batch.
+- That a valid run saves its batch, with the right text in each file.
+- That two runs on one machine take turns. Runs on different machines that share the folder may not.
+- That a crash leaves a whole batch with its `batch.ach` or none, and a whole `latest.txt` that hasn't moved on to an unsaved batch.
 
 Three tests compare generated series of runs and withdrawals, each run with its own date, window, calendar and requests, with or without `--ach` and lost zeros, with a separate model of the whole command, in src/model.tests.
