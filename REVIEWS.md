@@ -55,3 +55,26 @@ Each of these was tried. They're worst first.
 The gaps that the owner has already accepted behave as README.md and NOTES.md say: an older copy of the folder, a `latest.txt` that's lost with its batch, a holiday that isn't listed, 30.00 cut to 3, a longer `--window` and a reused trace number.
 
 Not tried: a folder that several machines share. `stet doc io.lock` says that on NFS and SMB, a lock on a folder may only keep out runs on the same machine.
+
+## 2027-01-07, third review: shared folders, changes during a run, and the limits
+Tried on the built program, where the second review hadn't looked: a folder that was swapped, removed or changed during a run; what a killed save leaves behind, under other modes and another owner; names that aren't UTF-8, pipes and looping links in the folder; a closed or full output; a limit on file size; 16,384 columns and a million blank rows; a million requests for one original; and a folder from the release before the lost zero. The limits held at full size: 9 million reversals of 10 billion each took 27 s and 8.4 GiB, their 1.6 GB batch read back, and sequence 9999999 was the last that a bank file took. README.md's release command and bank file are right, and its library example compiles.
+
+### Bugs
+None was found that loses data or reverses too much. They're worst first.
+
+1. **After one person's run is killed while it saves, nobody else can save a batch.** A run in a folder that a group shares (mode 2775) got SIGTERM during its save. What it left, `sent/.partial-tree-of-0001`, was then given to another owner by `chown`, to stand for a colleague's run. The next run should save batch 0001, since README.md expects several people to use the folder, and says only to look for a new batch after a crash and run it again. It exits 3 with `saving batch 0001: it's busy`, though nothing is running, and does so even when the leftover is 30 days old. The message doesn't name the hidden folder, which only its owner or root can open. Runs work again once that's removed, but windows can close in the meantime.
+2. **A batch that's withdrawn during a run isn't noticed.** With batch 0001 saved, a run was started, and 0001 was moved out of the folder before that run had saved anything. It should stop, by rule 7 of NOTES.md. It saved 0002, with a bank file whose modifier and sequence count the withdrawn batch, set `latest.txt` to 0002 and exited 0. Later runs stop at the gap, `--withdrawn 1` is refused, and the advice is to put back 0001, which would then count as sent. It happened in about half of 80 tries, but the move has to fall within the run: 4 ms for 100 requests, and 2 s for 600,000.
+3. **Some links that don't lead out of the folder stop the run.** NOTES.md says that these are ignored. A link to itself, as `ln -s latest sent/` makes, exits 2 with `sent/latest: the path or the operation is invalid`, and one to `latest.txt/x` with `it isn't a folder`. A link to `../sent/0001` is said to lead out, after a paragraph about editing package.stet. Nothing is written.
+
+### For the owner to decide
+Each of these was tried. The first four exit 0 with no warning, and they're worst first.
+
+| What was tried | What happened | The alternative |
+|-|-|-|
+| Two originals in a row had a bare ditto mark, `"`, as their name. The first was 5.00 from account 111, and the second 900.00 from account 222. A request asked for the whole of the first | CSV takes the two rows for one, with the first's trace number and account and the second's amount. So `batch.ach` credited 900.00 to account 111. Such marks also hid one of two originals with the same trace number, and a holiday, on which a batch was then dated | Stop at a line break inside a cell of any input. The second review suggested that for the requests alone, which wouldn't catch these |
+| The originals had an extra column called `id`, and were given as the requests too | Every original was reversed in full | Stop if the requests are the same file as the originals, or have a `direction` column |
+| A request's 30 was one cell off, in a column with no name, or in one called `Amount` beside a blank `amount` | The whole 100.00 was reversed | Stop at text in a column with no name, and at names that differ only in case |
+| The run was given `sent/january`, an empty subfolder, in place of `sent` | It saved a new batch 0001, and paid a request again. README.md says to use the same folder, but any empty one passes for a first run | Need an option, such as `--first`, to start a folder |
+| The originals had the name José in Windows-1252, as Excel's plain CSV saves it | The run stopped with `it isn't UTF-8 text`, and no line number. README.md doesn't say that the files have to be UTF-8 | Say so there, and to save as CSV UTF-8 |
+
+Not tried: a run as a second user, or from a second machine.
