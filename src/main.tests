@@ -1221,6 +1221,51 @@ test "a day's batches, from files that a spreadsheet has saved, get back just th
   })
 }
 
+// As `with_ach_tool`, with the files of January 7. Only the first two originals have sound
+// accounts.
+fn with_january_7(scene: fn()) {
+  with_ach_tool(() => {
+    write_file(
+      "originals",
+      ach_header
+        + "\n011000010000001,2027-01-05,debit,011000015,0042,\"Lee, Ann\",100.00,checking,PPD"
+        + "\n011000010000002,2027-01-05,credit,021000021,Ab-12 9,\"Bo \"\"B\"\" Diaz\",250.00,savings,CCD"
+        + "\n011000010000003,2027-01-05,debit,011000015,1.23457E+11,Cy Okafor,40.00,checking,PPD"
+        + "\n011000010000004,2027-01-05,debit,011000015,'0042,Di Novak,15.00,checking,PPD"
+        + "\n011000010000005,2027-01-05,debit,011000015,N/A,Ed Sato,8.00,checking,PPD\n",
+    )
+    write_file("calendar", "date,kind,\n2027-01-01,holiday,New Year\n")
+    write_file("whole", "id,trace,amount\nR1,011000010000001,\n")
+    scene()
+  })
+}
+
+test "ditto marks don't merge two originals, or hide a request or a holiday" with scenarios {
+  (path, text) = each(
+    (
+      "originals",
+      "{ach_header}\n011000010000003,2027-01-05,debit,011000015,333,Ann Lee,1.00,checking,PPD\n"
+        + "011000010000001,2027-01-05,debit,011000015,111,\",5.00,checking,PPD\n"
+        + "011000010000002,2027-01-05,debit,011000015,222,\",900.00,checking,PPD\n",
+    ),
+    (
+      "whole",
+      "id,trace,amount,note\r\nR1,011000010000001,10.00,Paid twice\r\n"
+        + "R2,011000010000001,30.00,\"\r\nR3,011000010000002,20.00,\"\r\n",
+    ),
+    (
+      "calendar",
+      "date,kind,note\n2027-01-01,holiday,Closed\n2027-01-06,holiday,\"\n2027-01-07,holiday,\"\n",
+    ),
+  )
+  with_january_7(() => {
+    write_file(path, text)
+    expect stop_message(command("whole", "2027-01-07") + each("", " --ach bank"))
+      == "reversals: {path}: a cell has a line break in it, in the row that starts on line 3. "
+        + "Remove the break, or any quote that isn't closed, such as a ditto mark\n"
+  })
+}
+
 // Each step is a run, and whether staff first withdraw the newest batch.
 fn compare_with_model(entries: [Entry], steps: [(Run, Bool)]) {
   with_tool(() => {
