@@ -399,6 +399,17 @@ test "an earlier release's batch still counts if it has an id that's now refused
   })
 }
 
+test "an earlier release's batch still counts if it has a line break in a name" with scenarios {
+  name = each(`Ann\nLee`, `Ann\rLee`)
+  with_tool(() => {
+    _ = run_command(command("first"))
+    write_file("sent/0001/batch.json", saved_text("sent/0001/batch.json").replace("Ann Lee", name))
+    rewrite_checksums(1)
+    expect run_command(command("second")).stdout
+      == "batch 0002: 1 reversed, 1 rejected, debits 0.00, credits 40.00\n"
+  })
+}
+
 test "a gap in the batch numbers stops the run" with scenarios {
   with_tool(() => {
     write_file("sent/0002/batch.json", "")

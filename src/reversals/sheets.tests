@@ -84,6 +84,87 @@ test "a bad cell in the sender's file is told by its column" {
   expect complaint(() => { _ = read_sender(text) }).starts_with("{column}: ")
 }
 
+table Piece | text: Str | is_break: Bool {
+  letter    | "a"       | false
+  comma     | ","       | false
+  quote     | `""`      | false
+  lf        | "\n"      | true
+  cr        | "\r"      | true
+  crlf      | "\r\n"    | true
+}
+
+// A cell in a column that no reader needs.
+type Note = blank | ditto | quoted([Piece; 2])
+
+fn Note.cell(self) -> Text {
+  match self {
+    :blank => ""
+    :ditto => `"`
+    :quoted(pieces) => `"` + pieces.map(piece => piece.text).join("") + `"`
+  }
+}
+
+fn Note.runs_on(self) -> Bool {
+  self is :ditto or (self is :quoted(pieces) and pieces.any(piece => piece.is_break))
+}
+
+table Input     | header: Str {
+  originals     | "trace,date,direction,routing,account,name,amount"
+  ach_originals | "trace,date,direction,routing,account,name,amount,account_type,class"
+  requests      | "id,trace,amount"
+  calendar      | "date,kind"
+  sender        | "bank_routing,bank_name,company_name,company_id"
+}
+
+fn Input.row(self, number: Int) -> Text {
+  match self {
+    :originals => "{number},2027-01-05,debit,1,2,Ann,5"
+    :ach_originals => "{number},2027-01-05,debit,1,2,Ann,5,checking,PPD"
+    :requests => "R{number},1,5"
+    :calendar => "{january(3 + number)},holiday"
+    :sender => acme_row.trim()
+  }
+}
+
+fn Input.count_rows(self, text: Str) -> Int {
+  match self {
+    :originals => read_originals(text).all.size
+    :ach_originals => read_ach_originals(text).all.size
+    :requests => read_requests(text).size
+    :calendar => {
+      days = read_calendar(text)
+      [4, 5, 6, 7, 8].count(day => not days.is_business_day(january(day)))
+    }
+    :sender => {
+      _ = read_sender(text) catch NotOneRow { rows } { return rows }
+      1
+    }
+  }
+}
+
+// The first note is the header's.
+test "every input has a row for each line, or is refused at the first row that runs on" (
+  notes: [Note; 4],
+  is_note_first: Bool,
+  has_blank_lines: Bool,
+) {
+  input = each(Input.all)
+  ending = each("\n", "\r\n").repeat(if has_blank_lines { 2 } else { 1 })
+  var text = "\u{feff}"
+  for number, note in notes {
+    cells: Text = if number == 0 { input.header } else { input.row(number) }
+    text.add(if is_note_first { "{note.cell()},{cells}" } else { "{cells},{note.cell()}" })
+    text.add(ending)
+  }
+
+  if notes.find_where(note => note.runs_on()) is some(number) {
+    line = 1 + number * ending.count("\n")
+    expect complaint(() => { _ = input.count_rows(text) }).contains("starts on line {line}.")
+  } else {
+    expect input.count_rows(text) == 3
+  }
+}
+
 test "a request's amount may be blank, and the review judges its sign" {
   expect read_requests("id,trace,amount\na,1,\nb,2,-3\n")
     == [Request { id: "a", trace: "1" }, Request { id: "b", trace: "2", amount: -3 }]
