@@ -19,6 +19,7 @@ Each of these has a decision that the owner may want to change.
 12. With `--ach`, no record is saved without its bank file, even after a crash.
 13. A request gets the same answer whether or not its trace number, or its original's, has lost its zero. One has lost it if it's exactly 14 digits, and the first isn't 0.
 14. No zero is ever added to any other trace number, or to any other cell.
+15. No row of an input is ever hidden inside another row.
 
 ## Other rules
 - Requests are taken in the order of their file. One that doesn't fit in what's left is rejected whole, and never reduced.
@@ -30,7 +31,7 @@ Each of these has a decision that the owner may want to change.
 - Earlier releases saved trace numbers without their lost zero. Such a record counts against the original with all 15 digits, as rule 3 needs, and its batch is never rewritten.
 - Any original that lost its zero causes the warning about account numbers, even if no request names it or the batch has no records.
 - Every cell of every input loses the spaces and tabs around it, even in quotes. So ` checking` counts as exactly `checking`.
-- Trace numbers and ids are compared as text, once a trace number has its lost zero back. So 007 isn't 7. One that has a no-break space, a line break or an invisible character stops the run, and so does an id that still has the report's ' on it.
+- Trace numbers and ids are compared as text, once a trace number has its lost zero back. So 007 isn't 7. One that has a no-break space or an invisible character stops the run, and so does an id that still has the report's ' on it.
 - Originals that share a trace number are all unusable, even if they're identical, only one is in the window, or only one has lost its zero.
 - The day after an original's date is the first that can count. An original that's dated on a weekend or a holiday is accepted.
 - A row that can't be read, in any file, stops the run before anything is written. So does an original whose amount isn't positive, or an amount with a fraction of a cent.

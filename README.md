@@ -27,6 +27,8 @@ Each file is CSV, with these columns named in its first row. Dates are written a
 | Requests | `id` (your own, and never reused), `trace`, `amount` (blank for the original's whole amount). If the file would end in the comma before a blank amount, or in spaces or tabs after that comma, it needs a line break, or the run takes it to be cut short |
 | Calendar | `date`, `kind` (`holiday` or `business`). A weekday that isn't listed is a business day. It needs a row, of either kind, in the year of `--date` |
 
+Each row has to be on one line. A line break (LF or CR) inside a cell of any input file, even in the header or an extra column, stops the run, which names the file and the line on which that row starts. Otherwise two ditto marks (`"`) would merge the rows between them. Commas and doubled quotes inside quotes are fine, and an earlier batch may have a line break in a name.
+
 A spreadsheet drops the 0 that many trace numbers begin with. So in the originals and the requests, a trace number of exactly 14 digits, the first of which isn't 0, is read with a 0 in front, and the run's files show all 15 digits. If an earlier release saved a reversal under the 14 digits, it still counts against that original. Every other trace number is exact text, so 7 isn't 007, and one that has lost two zeros has to be retyped. Nothing is added to an id, a routing number or an account.
 
 **An account may have lost zeros too, and nobody can tell how many.** If any original's trace number needed its zero, a run that succeeds prints one line on standard error that names the originals file. Check that file's account numbers before you send the batch, and withdraw the batch if they're wrong. The requests alone never cause this line.
@@ -158,6 +160,7 @@ Those proofs start from the options, the rows and `latest.txt` as they were pars
 
 **Only tested:**
 - Parsing the command line, the CSV files and `latest.txt`, the default window, and the text of `latest.txt`, the summary and the messages.
+- That no row of an input is hidden inside another.
 - That with `--ach`, each row of the originals reaches the library intact, with its account type and class. Without the option, that's proved from the parsed rows.
 - That `rejected.csv` lists every rejection, with its reason and with any lost zero put back.
 - That a lost zero in the originals file sets `needed_zero`, and that the warning about accounts is one line on standard error, names that file and never comes from a run that fails.

@@ -154,7 +154,7 @@ test "wherever the requests are cut, no more is reversed than they asked for" wi
     "amount,id,trace\n30,R1,1\n",
     "id,trace,amount,memo\nR1,1,30,rent\n",
     "\u{feff}\r\ntrace,id,\"amount\"\r\n1,R1,\"30\"\r\n",
-    "memo,id,trace, amount\t\n\"a,\nb\",R1,1,30\n",
+    "memo,id,trace, amount\t\n\"a,\"\"b\",R1,1,30\n",
   )
   size = each(0..=whole.size)
   with_tool(() => {

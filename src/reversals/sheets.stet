@@ -10,9 +10,33 @@ import ./pairing { Originals, are_restored }
 
 const cell_padding = ascii_set(" \t")  // This is what `trim_cells` removes.
 
+pub data LineBreak { line: Size }
+
+LineBreak is Shown {
+  fn text(self) -> LogLine {
+    "a cell has a line break in it, in the row that starts on line {@line}. Remove the break, or any quote that isn't closed, such as a ditto mark"
+  }
+}
+
+// CSV lets a quoted cell run on over several lines, so two stray quotes would make one row of all
+// those between them. Here each line has to be a whole row, which has its quotes in pairs.
+fn refuse_line_breaks(text: Str) {
+  for index, line in text.lines() {
+    if line.count(`"`) % 2 == 0 and not line.has('\r') { continue }
+
+    // The parser has better words for a quote or a CR that's outside any quoted cell.
+    _ = csv.rows(line, ',') catch e {
+      if e.kind is not :unclosed_quote { fail csv.ParseError { line: index + 1, kind: e.kind } }
+    }
+
+    fail LineBreak { line: index + 1 }
+  }
+}
+
 // A row that can't be read fails the whole file. Skipping an original could make its twin look like
 // the only match.
 fn read_rows<T: Csv + Owned>(text: Str) -> List<T> {
+  refuse_line_breaks(text)
   csv.decode<T>(text, ',', csv.RecordOptions { trim_cells: true })
 }
 

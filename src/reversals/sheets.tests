@@ -165,6 +165,14 @@ test "every input has a row for each line, or is refused at the first row that r
   }
 }
 
+test "a stray quote or CR in an unquoted cell is told as that" {
+  (note, kind): (Str, csv.ErrorKind) = each((`5" nail`, :bare_quote), ("a\rb", :bare_cr))
+  expect read_requests("id,trace,amount,note\nR1,1,5,{note}\n") fails csv.ParseError {
+    line: 2,
+    kind,
+  }
+}
+
 test "a request's amount may be blank, and the review judges its sign" {
   expect read_requests("id,trace,amount\na,1,\nb,2,-3\n")
     == [Request { id: "a", trace: "1" }, Request { id: "b", trace: "2", amount: -3 }]
