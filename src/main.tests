@@ -560,6 +560,32 @@ test "the newest batch is withdrawn by taking it out of the folder, and saying s
   })
 }
 
+fn not_last_saved(number: Int) -> Text {
+  "reversals: batch 000{number} isn't the one last saved under that number, says sent/latest.txt. "
+    + "Put the right batch back. Only if this one was saved by a run with --withdrawn {number} "
+    + "that then crashed or failed, write just 000{number} in latest.txt\n"
+}
+
+test "a withdrawn batch that's put back doesn't pass for its replacement" with scenarios {
+  with_tool(() => {
+    write_file("part", "id,trace,amount\nR0,1,30\n")
+    write_file("whole", "id,trace,amount\nR1,1,\n")
+    write_file("rest", "id,trace,amount\nR6,1,70\n")
+    _ = run_command(command("part"))
+    rename("sent/0001", "withdrawn")
+    expect run_command(command("whole") + " --withdrawn 1").stdout.ends_with("credits 100.00\n")
+
+    rename("sent/0001", "replacement")
+    rename("withdrawn", "sent/0001")
+    expect stop_message(command("rest")) == not_last_saved(1)
+
+    remove_tree("sent/0001")
+    rename("replacement", "sent/0001")
+    expect run_command(command("rest")).stdout
+      == "batch 0002: 0 reversed, 1 rejected, debits 0.00, credits 0.00\n"
+  })
+}
+
 test "a latest.txt that holds no batch number stops the run" with scenarios {
   text = each("", "\n", "one\n", "-1\n", "0000\n", "0001\n0002\n", "99999999999999999999\n")
   with_tool(() => {
