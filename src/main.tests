@@ -586,6 +586,53 @@ test "a withdrawn batch that's put back doesn't pass for its replacement" with s
   })
 }
 
+type Asked = Int where 1 <= it <= 3
+type Version = Int where 0 <= it <= 5
+
+// Staff run a request, withdraw the newest batch for another, or put in its place any batch that
+// was ever saved, under any number.
+type Handling = add(Asked) | withdraw_for(Asked) | put_back(Version)
+
+fn batch_files(number: Int) -> List<(Text, Text)> {
+  ["batch.json", "checksum.txt"].map(file => ("{file}", saved_text("sent/000{number}/{file}")))
+}
+
+fn put_batch(number: Int, files: [(Text, Text)]) {
+  for (file, text) in files { write_file("sent/000{number}/{file}", text) }
+}
+
+test "however batches are withdrawn and put back, a run only follows the one last saved" (
+  steps: [Handling; 6],
+) with scenarios {
+  with_tool(() => {
+    _ = run_command(command("first"))
+    var newest = 1, versions: List<List<(Text, Text)>> = [batch_files(1)]
+    for step in steps {
+      last_saved = batch_files(newest)
+      asked: Int = if step is :add(amount) | :withdraw_for(amount) { amount } else { 4 }
+      write_file("next", "id,trace,amount\nN{asked},1,{asked}\n")
+      var arguments = command("next")
+      match step {
+        :add(_) => newest += 1
+        :withdraw_for(_) => {
+          remove_tree("sent/000{newest}")
+          arguments.add(" --withdrawn {newest}")
+        }
+        :put_back(version) => {
+          other = versions[version % versions.size]
+          put_batch(newest, other)
+          if other != last_saved { expect stop_message(arguments).contains("000{newest}") }
+          put_batch(newest, last_saved)
+          continue
+        }
+      }
+
+      expect run_command(arguments).stdout.starts_with("batch 000{newest}: ")
+      versions.push(batch_files(newest))
+    }
+  })
+}
+
 test "a latest.txt that holds no batch number stops the run" with scenarios {
   text = each("", "\n", "one\n", "-1\n", "0000\n", "0001\n0002\n", "99999999999999999999\n")
   with_tool(() => {
