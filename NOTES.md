@@ -20,6 +20,7 @@ Each of these has a decision that the owner may want to change.
 13. A request gets the same answer whether or not its trace number, or its original's, has lost its zero. One has lost it if it's exactly 14 digits, and the first isn't 0.
 14. No zero is ever added to any other trace number, or to any other cell.
 15. No row of an input is ever hidden inside another row.
+16. While `latest.txt` is as the last successful run left it, no batch with other records passes for the one that it names.
 
 ## Other rules
 - Requests are taken in the order of their file. One that doesn't fit in what's left is rejected whole, and never reduced.
@@ -40,6 +41,7 @@ Each of these has a decision that the owner may want to change.
 - At the top of the batch folder, any name that's all digits is taken for a batch. So a subfolder called 2026 stops the run, as a gap in the numbers does. The message names it, and the first batch that isn't there.
 - A run stops at anything in the batch folder that may be a misplaced batch: a `batch.json` at any depth other than those of the numbered batches, or a name that starts with the number that the run would take, such as 0002.zip or archive/0002.zip. In a subfolder, a .csv file or a longer number doesn't count.
 - A run also stops at a subfolder that it can't look into, and at a link that leads out of the batch folder. Other files and folders are ignored.
+- In `latest.txt`, anything after the number but a space and a whole checksum stops the run. The checksum is compared even if `latest.txt` is behind.
 - The number in `latest.txt` needs no leading zeros, and may have spaces or line breaks around it. 0 isn't a batch's number, so it stops the run, and so does a `latest.txt` that's a link to nothing. A run never writes it through a link, and exits 3 instead.
 - A run that accepts no request still saves a batch, with no records.
 - The report puts a ' before any id or trace number that a spreadsheet might change or run as a formula. That includes all that have a digit, except plain numbers of up to 11 digits.

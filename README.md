@@ -8,13 +8,13 @@ A Stet library, with a small command, that turns requests to undo debits and cre
     mkdir -p tmp/sent
     out/reversals example/originals.csv example/requests.csv example/calendar.csv tmp/sent --date 2027-01-07
 
-This prints `batch 0001: 2 reversed, 5 rejected, debits 1000.00, credits 120.00`, and writes `batch.json`, `rejected.csv` and `checksum.txt` in `tmp/sent/0001/`. It then writes that batch's number to `tmp/sent/latest.txt`.
+This prints `batch 0001: 2 reversed, 5 rejected, debits 1000.00, credits 120.00`, and writes `batch.json`, `rejected.csv` and `checksum.txt` in `tmp/sent/0001/`. It then writes that batch's number and checksum, with a space between them, to `tmp/sent/latest.txt`.
 
 `--date` is the business day on which the batch takes effect. It can be at most five business days after an original's date, or as many as `--window N` says. It can't be before the date of the newest batch in the folder, even one with no records. It isn't compared with the clock, so if a batch is dated too late by mistake, withdraw it.
 
-**Always use the same folder, and leave every batch in it as it was saved.** Each run reads the earlier batches to see what's been reversed already, and takes them all to have been sent. It stops if a batch has no checksum or doesn't match it, if the numbers have a gap, if `latest.txt` can't be read or names a batch that's missing, or if it finds a batch out of place, by a stray `batch.json` or a name such as 0002.zip. Put the batch back as it was, and run it again. If `latest.txt` is absent or behind, as it may be after a crash, the run goes on and brings it up to date.
+**Always use the same folder, and leave every batch in it as it was saved.** Each run reads the earlier batches to see what's been reversed already, and takes them all to have been sent. It stops if a batch has no checksum or doesn't match it, if the numbers have a gap, if `latest.txt` can't be read or names a batch that's missing, if that batch isn't the one last saved under its number, or if it finds a batch out of place, by a stray `batch.json` or a name such as 0002.zip. Put the batch back as it was, and run it again. If `latest.txt` is absent or behind, as it may be after a crash, or holds only a number, the run goes on and brings it up to date.
 
-**To withdraw the newest batch before it's sent,** remove its folder and give the next run `--withdrawn N`, with that batch's number. That run saves its own batch as number N. The option is only allowed when `latest.txt` says N and that batch alone is missing.
+**To withdraw the newest batch before it's sent,** remove its folder and give the next run `--withdrawn N`, with that batch's number. That run saves its own batch as number N. The option is only allowed when `latest.txt` says N and that batch alone is missing. If that run crashes or exits 3 after saving its batch, `latest.txt` may still have the withdrawn batch's checksum, and the next run then stops. Make sure that the batch in the folder is the replacement, and write just its number in `latest.txt`.
 
 The exit code is 0 if a batch was saved, even with rejections, 2 if the run stopped and changed nothing, and 3 if saving the batch or `latest.txt` failed. So everyone who runs it has to be able to write that file. After a failed save, a crash or any other exit code, look for a new batch in the folder before you run it again.
 
@@ -84,7 +84,8 @@ If something doesn't fit the file, the run stops, saves nothing and says what it
 ### What can still pass unnoticed
 - **An older copy of the whole folder.** The reversals of the batches that it lacks can be sent again.
 - **A folder that loses `latest.txt` with its newest batch,** or loses that batch while the file is absent or behind. That batch's reversals can be sent again.
-- **A withdrawn batch that's put back in place of its replacement,** while that's the newest. Its checksum still matches, so the replacement's reversals can be sent again.
+- **A withdrawn batch that's put back in place of its replacement, while `latest.txt` lacks the replacement's checksum.** That's when the file is absent, behind, restored from an older copy or holds only a number, when the replacement's run failed before writing it, or when the next batch is being withdrawn too. The replacement's reversals can be sent again.
+- **A withdrawn batch with the same `batch.json` as its replacement.** They reverse the same money, but their reports and bank files may differ.
 - **An incomplete year of holidays.** One row in the year is enough, so a batch can be dated on a holiday that isn't listed.
 - **An account that lost zeros while no original's trace number needed one.** There's no warning then, and the reversal goes to the account as it's written.
 - **A cut elsewhere in a file.** Whole rows can be lost, and 30.00 can become 3.
@@ -150,8 +151,9 @@ Of the command, whenever it builds a batch:
 - It saves at most once, under the next number. What it saves is the batch that was built, and a report that's made from that batch's rejections.
 - With `--ach`, if the batch has records, its bank file is built first and goes into the same save. The file is from the sender that `--ach` names, and its sequences and modifier count every numbered batch. Without the option, there's no such file.
 - If `latest.txt` names a batch that isn't in the folder, it saves only if `--withdrawn` gives that number, and then under that number.
+- If `latest.txt` has a checksum, and its batch is among the earlier ones, it saves only if that batch's `checksum.txt` has the same.
 - The batch that it saves isn't dated before the one that it follows.
-- It writes `latest.txt` only after the batch is saved, and for that batch's number. A run that succeeds has done both.
+- It writes `latest.txt` only after the batch is saved, and for that batch's number and checksum. A run that succeeds has done both.
 - A run that succeeds warns about accounts if `Originals.needed_zero` is true, and otherwise doesn't.
 
 Those proofs start from the options, the rows and `latest.txt` as they were parsed, and from what the disk returned. They stop at the calls that write the files, and don't say that a run gets that far.
@@ -167,6 +169,7 @@ Those proofs start from the options, the rows and `latest.txt` as they were pars
 - That a run stops at a calendar with no row in its year, at requests that are cut short, at a missing checksum, and at a `--withdrawn` that isn't allowed.
 - The rest of a bank file: the names, the dates, the sender's fields, the fixed text, and the order of its sections and entries. Also that it's refused only if something doesn't fit.
 - Working out and comparing checksums, how the folder's paths are spelled and its numbered names counted, that the listing skips only unfinished saves, and that a link out of the folder stops the run.
+- That no other batch passes for the one whose checksum is in `latest.txt`, since that rests on working out the checksums, and that a run can go on after a withdrawal that failed.
 - That a valid run saves its batch, with the right text in each file.
 - That two runs on one machine take turns. Runs on different machines that share the folder may not.
 - That a crash leaves a whole batch with its `batch.ach` or none, and a whole `latest.txt` that hasn't moved on to an unsaved batch.

@@ -11,10 +11,19 @@ pub fn batch_name(number: Int) -> Text { number.zero_pad(4) }
 
 fn batch_path(number: Int) -> Text { "{batch_name(number)}/{batch_file}" }
 
-pub fn latest_line(number: Int) -> Text { "{batch_name(number)}\n" }
+// What latest.txt says of the batch that was saved last. The checksum is the text of that batch's
+// checksum.txt, line break included. Staff and earlier releases write just the number.
+pub data Latest { number: BatchNumber, checksum: Text? = none }
 
-// Reads the text of latest.txt, which staff may have written by hand.
-pub fn parse_latest(text: Str) -> BatchNumber? { BatchNumber.of(try text.trim().parse_digits(10)) }
+pub fn latest_line(number: Int, checksum: Str) -> Text { "{batch_name(number)} {checksum}" }
+
+pub fn parse_latest(text: Str) -> Latest? {
+  (digits, rest) = text.trim().cut(' ')
+  number = try BatchNumber.of(try digits.parse_digits(10))
+  hex = rest else return Latest { number }
+  if hex.size != 64 or not hex.bytes.all(byte => byte is '0'..='9' | 'a'..='f') { return none }
+  Latest { number, checksum: "{hex}\n" }
+}
 
 fn is_numbered(name: Str) -> Bool { name.parse_digits(10) is not none }
 

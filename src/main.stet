@@ -1,8 +1,8 @@
 // The command. It reads the files, has the library build a batch, and saves that with its report.
 //
 // Each batch gets a numbered folder inside FOLDER, and is read again by every later run, which is
-// how a reversal is never sent twice. The newest number is also kept in latest.txt, so that a run
-// can tell if that batch is lost.
+// how a reversal is never sent twice. The newest batch's number and checksum are also kept in
+// latest.txt, so that a run can tell if that batch is lost, or another is in its place.
 must be proved
 
 import cli
@@ -12,7 +12,7 @@ import json
 import system
 import time { Date }
 import ./checksum { Chain }
-import ./layout { BatchNumber, batch_file, batch_name, checksum_file, latest_file }
+import ./layout { BatchNumber, Latest, batch_file, batch_name, checksum_file, latest_file }
 import ./reversals/ach { Delivery, Sender }
 import ./reversals/bank_file { BankFile, Place }
 import ./reversals/batch { Batch }
@@ -66,7 +66,7 @@ claim before builder.build(originals, requests, window, _, delivery) {
 // Its ledger is that of all the numbered batches in FOLDER, which holds no stray.
 claim before builder.build(_, _, _, earlier, _) {
   any cli.read<Options> returned options {
-    any load_history(folder, batch_count) returned history {
+    any load_history(folder, batch_count, _) returned history {
       folder == options.folder.path()
         and identical(earlier, history.ledger)
         and (any io.list_names(listed) returned names {
@@ -80,7 +80,7 @@ claim before builder.build(_, _, _, earlier, _) {
 // A run saves one batch, the one that the library built, under the next number in that folder.
 claim before save(path, batch_json, _, report, _) {
   not save called
-    and (any load_history(folder, batch_count) returned _ {
+    and (any load_history(folder, batch_count, _) returned _ {
       path == batch_folder(folder, batch_count + 1)
     })
     and any builder.build returned outcome {
@@ -109,7 +109,7 @@ claim before bank_file.build(sender, batch, _, place) {
     (any sheets.read_sender(text) returned found {
       found == sender and options.ach is some(file) and is_text_of(file.path(), text)
     })
-      and any load_history(folder, batch_count) returned history {
+      and any load_history(folder, batch_count, _) returned history {
         folder == options.folder.path()
           and (any io.list_names(listed) returned names {
             listed == folder and batch_count == layout.count_batches(names)
@@ -126,7 +126,7 @@ claim before save(path, _, _, _, _) {
   any cli.read<Options> returned options {
     any read_latest(folder) returned latest {
       folder == options.folder.path()
-        and if latest is some(number) {
+        and if latest?.number is some(number) {
           is_listed(folder, number)
             or (options.withdrawn == number and path == batch_folder(folder, number))
         }
@@ -134,9 +134,19 @@ claim before save(path, _, _, _, _) {
   }
 }
 
+// If latest.txt has a checksum, a run only follows the batch that it names if that has the same
+// one.
+claim before save(path, _, _, _, _) {
+  any load_history(folder, batch_count, _) returned _ {
+    path == batch_folder(folder, batch_count + 1) and any read_latest(from) returned latest {
+      from == folder and agrees_with(latest, folder, batch_count)
+    }
+  }
+}
+
 // A batch is never dated before the one that it follows.
 claim before save(path, batch_json, _, _, _) {
-  any load_history(folder, batch_count) returned history {
+  any load_history(folder, batch_count, _) returned history {
     path == batch_folder(folder, batch_count + 1) and any builder.build returned outcome {
       json.means(batch_json, outcome.batch)
         and if history.batches.last() is some(newest) { newest.date <= outcome.batch.date }
@@ -144,13 +154,13 @@ claim before save(path, batch_json, _, _, _) {
   }
 }
 
-// The only other file that's written is latest.txt. It gets the number of a batch that's saved.
+// The only other file that's written is latest.txt. It gets a saved batch's number and checksum.
 claim before io.save(path, text, durable) {
-  any load_history(folder, batch_count) returned _ {
-    path == latest_path(folder)
-      and durable
-      and text == layout.latest_line(batch_count + 1).bytes
-      and any save(saved, _, _, _, _) returned _ { saved == batch_folder(folder, batch_count + 1) }
+  any load_history(folder, batch_count, _) returned _ {
+    path == latest_path(folder) and durable and any save(saved, _, checksum, _, _) returned _ {
+      saved == batch_folder(folder, batch_count + 1)
+        and text == layout.latest_line(batch_count + 1, checksum).bytes
+    }
   }
 }
 
@@ -168,6 +178,14 @@ spec fn is_text_of(path: Path, text: Str) -> Bool {
 spec fn is_listed(folder: Path, number: Int) -> Bool {
   any io.list_names(listed) returned names {
     listed == folder and any name in names { name.bytes == zero_padded(number, 4) }
+  }
+}
+
+spec fn agrees_with(latest: Latest?, folder: Path, batch_count: Int) -> Bool {
+  if latest is some(named) and named.checksum is some(checksum) and named.number <= batch_count {
+    is_text_of(checksum_path(folder, named.number), checksum)
+  } else {
+    true
   }
 }
 
@@ -213,7 +231,7 @@ fn lock_path(folder: Path) -> Path { "{folder}/" }
 fn latest_path(folder: Path) -> Path { "{folder}/{latest_file}" }
 
 // Returns none only if there's no such name. A link that leads to nothing can't be read.
-fn read_latest(folder: Path) -> BatchNumber? {
+fn read_latest(folder: Path) -> Latest? {
   claim if succeeds {
     if result is none {
       any io.exists(path) returned false { path == latest_path(folder) }
@@ -236,11 +254,12 @@ fn read_latest(folder: Path) -> BatchNumber? {
   layout.parse_latest(text) else fail Failure.bad_input("{path}: holds no batch number. {advice}")
 }
 
-// Fails if a batch is missing, unless it's the newest and was withdrawn.
-fn count_batches(folder: Path, withdrawn: BatchNumber?) -> Size {
+// Returns the count, and what latest.txt says. Fails if a batch is missing, unless it's the newest
+// and was withdrawn.
+fn count_batches(folder: Path, withdrawn: BatchNumber?) -> (Size, Latest?) {
   names = io.list_names(folder) catch e { fail Failure.bad_input(e.unquoted()) }
   latest = read_latest(folder)
-  if latest is some(number) and not names.has(batch_name(number)) and withdrawn != number {
+  if latest?.number is some(number) and not names.has(batch_name(number)) and withdrawn != number {
     fail Failure.bad_input(
       "{latest_path(folder)} names batch {batch_name(number)}, which is missing. "
         + "Put it back, or if it was withdrawn before it was sent, give --withdrawn {number}"
@@ -255,14 +274,14 @@ fn count_batches(folder: Path, withdrawn: BatchNumber?) -> Size {
   }
 
   batch_count = layout.count_batches(names)
-  if withdrawn is some(number) and (latest != number or number != batch_count + 1) {
+  if withdrawn is some(number) and (latest?.number != number or number != batch_count + 1) {
     fail Failure.bad_input(
       "it's only for the batch that {latest_path(folder)} names, once that batch's folder is "
         + "removed. Check the number, or leave the option out"
     )
   }
 
-  batch_count
+  (batch_count, latest)
 }
 
 // Fails if the folder seems to hold a batch that wasn't counted.
@@ -332,6 +351,10 @@ fn batch_folder(folder: Path, number: Int) -> Path { "{folder}/{batch_name(numbe
 
 fn batch_path(folder: Path, number: Int) -> Path { "{batch_folder(folder, number)}/{batch_file}" }
 
+fn checksum_path(folder: Path, number: Int) -> Path {
+  "{batch_folder(folder, number)}/{checksum_file}"
+}
+
 spec fn was_read(batch: Batch, folder: Path, number: Int) -> Bool {
   any read_batch(from, read_number) returned (_, found) {
     from == folder and read_number == number and found == batch
@@ -354,8 +377,9 @@ fn read_batch(folder: Path, number: Int) -> (Text, Batch) {
   (text, batch)
 }
 
-// Fails if a batch is missing or damaged, since its reversals could then be made again.
-fn load_history(folder: Path, batch_count: Size) -> History {
+// Fails if a batch is missing, damaged or swapped, since its reversals could then be made again.
+fn load_history(folder: Path, batch_count: Size, latest: Latest?) -> History {
+  claim if succeeds { agrees_with(latest, folder, batch_count) }
   claim if succeeds { result.batches.size == batch_count }
   claim if succeeds {
     every index, batch in result.batches { was_read(batch, folder, index + 1) }
@@ -366,6 +390,7 @@ fn load_history(folder: Path, batch_count: Size) -> History {
   spec var batches = List<Batch>()
   for done in 0..batch_count {
     invariant batches.size == done and earlier.is_for(batches)
+    invariant agrees_with(latest, folder, done)
 
     number = done + 1
     (text, batch) = read_batch(folder, number)
@@ -377,10 +402,21 @@ fn load_history(folder: Path, batch_count: Size) -> History {
     record_count += batch.records.size
     spec batches = batches + [batch]
 
-    checksum_path: Path = "{batch_folder(folder, number)}/{checksum_file}"
-    saved_checksum = read_checksum(checksum_path)
+    saved_checksum = read_checksum(checksum_path(folder, number))
     chain.add(text, saved_checksum) catch problem {
-      fail Failure.bad_input("{checksum_path}: {problem.message}")
+      fail Failure.bad_input("{checksum_path(folder, number)}: {problem.message}")
+    }
+
+    // A withdrawn batch matches its own checksum, so only latest.txt tells it from its replacement.
+    if latest?.number == number
+        and latest?.checksum is some(last_saved)
+        and saved_checksum != last_saved {
+      name = batch_name(number)
+      fail Failure.bad_input(
+        "batch {name} isn't the one last saved under that number, says {latest_path(folder)}. "
+          + "Put the right batch back. Only if this one was saved by a run with --withdrawn {number} "
+          + "that then crashed or failed, write just {name} in {latest_file}"
+      )
     }
   }
 
@@ -436,12 +472,12 @@ fn run(options: Options) {
   // The lock is held until the batch is saved, so that two runs can't reverse the same money.
   folder = options.folder.path()
   _lock = io.lock(lock_path(folder)) catch e { fail Failure.bad_input(e.unquoted()) }
-  batch_count = count_batches(folder, options.withdrawn) catch :bad_input(message) {
+  (batch_count, latest) = count_batches(folder, options.withdrawn) catch :bad_input(message) {
     number = options.withdrawn else fail Failure.bad_input(message)
     fail Failure.bad_input("--withdrawn {number} isn't allowed: {message}")
   }
 
-  history = load_history(folder, batch_count)
+  history = load_history(folder, batch_count, latest)
   refuse_strays(folder, batch_count)
   if history.dates.last() is some(newest) and options.date < newest {
     fail Failure.bad_input(
@@ -471,10 +507,16 @@ fn run(options: Options) {
   }
 
   // This comes second, since a crash may leave latest.txt behind the batches but never ahead.
-  io.save(latest_path(folder), layout.latest_line(batch_count + 1)) catch e {
+  io.save(latest_path(folder), layout.latest_line(batch_count + 1, next_checksum)) catch e {
+    advice: Text = if options.withdrawn is none {
+      ""
+    } else {
+      ". It may still have the withdrawn batch's checksum, so write just {name} in it"
+    }
+
     fail Failure.not_saved(
       "batch {name} was saved, but its number wasn't: {e.unquoted()}. "
-        + "Keep the batch in the folder, and make sure that the next run can write {latest_file}"
+        + "Keep the batch in the folder, and make sure that the next run can write {latest_file}{advice}"
     )
   }
 

@@ -264,6 +264,9 @@ test "an earlier batch that's altered, copied or missing stops the run" with sce
 
 fn saved_text(path: Str) -> Text { read_file(path) else panic("a run saved it") }
 
+// What latest.txt holds once a run has saved this batch.
+fn latest_for(number: Int) -> Text { "000{number} " + saved_text("sent/000{number}/checksum.txt") }
+
 fn wrong_checksum(name: Str) -> CommandResult {
   refusal(
     "sent/{name}/checksum.txt: "
@@ -365,7 +368,7 @@ test "whichever batches have lost their checksums, the run stops at the first" w
   })
 }
 
-// Saves new checksums, as if the batches had been saved as they now are.
+// Saves new checksums, as if an earlier release had saved the batches as they now are.
 fn rewrite_checksums(batch_count: Int) {
   var chain = Chain.new()
   for number in 1..=batch_count {
@@ -374,6 +377,8 @@ fn rewrite_checksums(batch_count: Int) {
     write_file("sent/000{number}/checksum.txt", checksum)
     chain.add(text, checksum)
   }
+
+  write_file("sent/latest.txt", "000{batch_count}\n")
 }
 
 test "if an earlier release left the dates out of order, only the newest batch's counts"
@@ -677,11 +682,32 @@ test "if latest.txt can't be written, the run exits 3 and its batch still counts
         + "latest.txt\n",
     }
 
-    expect read_file("sent/latest.txt") == "0001\n"
+    expect read_file("sent/latest.txt") == latest_for(1)
 
     chmod("sent/latest.txt", 0o644)
     expect run_command(command("second")).stdout.starts_with("batch 0003: 0 reversed")
-    expect read_file("sent/latest.txt") == "0003\n"
+    expect read_file("sent/latest.txt") == latest_for(3)
+  })
+}
+
+test "if a withdrawal can't write latest.txt, the run says how to go on" with scenarios {
+  with_tool(() => {
+    _ = run_command(command("first"))
+    remove_tree("sent/0001")
+    chmod("sent/latest.txt", 0o444)
+    printed = run_command(command("second") + " --withdrawn 1")
+    expect printed.exit_code == 3 and printed.stderr.ends_with("so write just 0001 in it\n")
+  })
+}
+
+test "the batch that latest.txt names is checked even if latest.txt is behind" with scenarios {
+  with_tool(() => {
+    for _ in 0..2 { _ = run_command(command("first")) }
+    write_file("sent/latest.txt", "0001 " + saved_text("sent/0002/checksum.txt"))
+    expect stop_message(command("second")) == not_last_saved(1)
+
+    write_file("sent/latest.txt", latest_for(1))
+    expect run_command(command("second")).stdout.starts_with("batch 0003: 1 reversed")
   })
 }
 
@@ -713,7 +739,7 @@ test "while latest.txt names a missing batch, only a run that's told of its with
     } else {
       reversed = if kept.has(1) { 1 } else { 2 }  // Only the first batch reversed anything.
       expect run_command(arguments).stdout.starts_with("batch 000{next}: {reversed} reversed")
-      expect read_file("sent/latest.txt") == "000{next}\n"
+      expect read_file("sent/latest.txt") == latest_for(next)
     }
   })
 }
@@ -748,7 +774,36 @@ test "whatever fails, a withdrawn batch stays missing until it's replaced whole"
   with_tool(() => {
     _ = run_command(command("first"))
     remove_tree("sent/0001")
-    check_all_or_nothing(command("second") + " --withdrawn 1")
+    check_all_or_nothing(command("second") + " --withdrawn 1", ignored_files: ["sent/latest.txt"])
+  })
+}
+
+test "whatever fails in a withdrawal, latest.txt is whole, and the next run goes on or says how"
+    with scenarios {
+  set_time_limit(120s)
+  arguments = command("second") + " --withdrawn 1"
+  with_tool(() => {
+    _ = run_command(command("first"))
+    remove_tree("sent/0001")
+    earlier = saved_text("sent/latest.txt")
+    printed = simulate(() => run_command(arguments))
+    scenarios.power_loss()
+
+    is_behind = saved_text("sent/latest.txt") == earlier
+    if printed.exit_code == 0 or not is_behind {
+      expect saved_text("sent/latest.txt") == latest_for(1)
+    }
+
+    if read_file("sent/0001/batch.json") is none {
+      expect stop_message(command("second")).contains("--withdrawn 1")
+      expect run_command(arguments).exit_code == 0
+    } else if is_behind {
+      expect stop_message(command("second")) == not_last_saved(1)
+      write_file("sent/latest.txt", "0001\n")
+    }
+
+    expect run_command(command("second")).stdout.starts_with("batch 0002: 0 reversed")
+    expect read_file("sent/latest.txt") == latest_for(2)
   })
 }
 
@@ -764,12 +819,15 @@ test "whatever fails, latest.txt is whole, and only moves on to a batch that was
 
     latest = read_file("sent/latest.txt")
     is_saved = read_file("sent/000{number}/batch.json") is not none
-    if printed.exit_code == 0 or latest != earlier { expect latest == "000{number}\n" and is_saved }
+    if printed.exit_code == 0 or latest != earlier {
+      expect is_saved and latest == latest_for(number)
+    }
+
     if printed.exit_code == 2 { expect not is_saved }
 
     // The next run finds the batches whole, and brings latest.txt up to date.
     expect run_command(command("second")).exit_code == 0
-    expect read_file("sent/latest.txt") == "000{if is_saved { number + 1 } else { number }}\n"
+    expect read_file("sent/latest.txt") == latest_for(if is_saved { number + 1 } else { number })
   })
 }
 
@@ -1369,7 +1427,8 @@ fn compare_with_model(entries: [Entry], steps: [(Run, Bool)]) {
 
       stderr: Text = if output.warns { account_warning("originals") } else { "" }
       expect run_command(arguments) == CommandResult { stdout: output.summary, stderr }
-      expect saved_text("sent/latest.txt") == "{output.name}\n"
+      expect saved_text("sent/latest.txt")
+        == "{output.name} " + saved_text("sent/{output.name}/checksum.txt")
       expect saved_text("sent/{output.name}/batch.json") == output.batch
       expect read_file("sent/{output.name}/batch.ach") == output.bank_file
       report = csv.rows(saved_text("sent/{output.name}/rejected.csv"), ',')

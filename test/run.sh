@@ -20,7 +20,7 @@ batch 0002: 0 reversed, 2 rejected, debits 0.00, credits 0.00
 END
 grep -qF '"totals":{"records":1,"debits":0.00,"credits":30.00}' sent/0001/batch.json
 grep -qF "\"'R1\",\"1\",\"30.00\",\"repeated_request\"" sent/0002/rejected.csv
-echo 0002 | diff - sent/latest.txt
+echo "0002 $(cat sent/0002/checksum.txt)" | diff - sent/latest.txt
 
 # README.md says that a checksum can be checked by hand.
 cat sent/*/batch.json | sha256sum | cut -d ' ' -f 1 | diff - sent/0002/checksum.txt
