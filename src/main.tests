@@ -1408,6 +1408,19 @@ test "ditto marks don't merge two originals, or hide a request or a holiday" wit
   })
 }
 
+test "an amount that's one cell off doesn't reverse the whole original" with scenarios {
+  (text, line) = each(
+    ("id,trace,amount,\nR1,011000010000002,50.00,\nR2,011000010000001,,30.00\n", 3),
+    ("id,trace,amount,Amount\nR1,011000010000001,,30.00\n", 2),
+  )
+  with_january_7(() => {
+    write_file("one-off", text)
+    expect stop_message(command("one-off", "2027-01-07"))
+      == "reversals: one-off: column 4 has to be blank, on line {line}, since it has no name or is "
+        + "amount with capitals. If that's the request's amount, move it to the amount column\n"
+  })
+}
+
 // Each step is a run, and whether staff first withdraw the newest batch.
 fn compare_with_model(entries: [Entry], steps: [(Run, Bool)]) {
   with_tool(() => {
