@@ -194,6 +194,66 @@ test "a missing amount doesn't turn a request into a full reversal" {
   expect read_requests("id,trace,amount\na,1\n") fails csv.ParseError { line: 2, .. }
 }
 
+table Filling    | cell: Str | is_blank: Bool {
+  empty          | ""        | true
+  padding        | " \t"     | true
+  quoted_padding | `" "`     | true
+  amount         | "30.00"   | false
+  zero           | " 0"      | false
+  word           | `"a, b"`  | false
+}
+
+// The capitals are a bit for each letter of "amount".
+type Capitals = Int where 1 <= it <= 63
+type Heading = nameless | spaces | amount(Capitals) | padded_amount(Capitals) | note | amounts
+type Position = Int where 0 <= it <= 3
+
+fn amount_with(capitals: Capitals) -> Text {
+  List
+    .filled_by(6, at => {
+      letters = if (capitals >> at) % 2 == 1 { "AMOUNT" } else { "amount" }
+      "{letters[at..=at]}"
+    })
+    .join("")
+}
+
+fn Heading.cell(self) -> Text {
+  match self {
+    :nameless => ""
+    :spaces => " \t"
+    :amount(capitals) => amount_with(capitals)
+    :padded_amount(capitals) => "\" {amount_with(capitals)}\t\""
+    :note => "Note"
+    :amounts => "Amounts"
+  }
+}
+
+// The file also ends each row in a blank column with no name, as a spreadsheet may.
+test "the requests are read just if every cell that could be a misplaced amount is blank" (
+  heading: Heading,
+  position: Position,
+  fillings: [Filling; 2],
+) {
+  amount = each("", "5")
+  var rows: List<List<Text>> = [["id", "trace", "amount"], ["R1", "1", amount], ["R2", "1", amount]]
+  rows[0].insert(position, heading.cell())
+  for at, filling in fillings { rows[at + 1].insert(position, filling.cell) }
+  text = rows.map(row => row.join(",") + ",\n\n").join("")
+
+  if heading is not :note | :amounts
+      and fillings.find_where(filling => not filling.is_blank) is some(at) {
+    expect complaint(() => { _ = read_requests(text) })
+      .starts_with("column {position + 1} has to be blank, on line {3 + 2 * at},")
+  } else {
+    expect read_requests(text) == read_requests("id,trace,amount\nR1,1,{amount}\nR2,1,{amount}\n")
+  }
+}
+
+test "the other inputs may have anything in such columns" {
+  input = each(Input.all.filter(kind => kind is not :requests))
+  expect input.count_rows("{input.header},,Amount\n{input.row(1)},30,30\n") == 1
+}
+
 test "nothing that can't be seen makes an id or a trace number a different one" {
   chars = List.filled_by(0x11_0000, code => Char.of(u32(code))).filter_map(char => char)
   for unseen in chars.filter(char => char.is_space() or unicode.is_default_ignorable(char)) {
