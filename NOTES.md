@@ -37,7 +37,8 @@ Each of these has a decision that the owner may want to change.
 - The day after an original's date is the first that can count. An original that's dated on a weekend or a holiday is accepted.
 - A row that can't be read, in any file, stops the run before anything is written. So does an original whose amount isn't positive, or an amount with a fraction of a cent.
 - A calendar that lists a weekend or a holiday as a business day is refused.
-- Extra columns in the inputs are ignored, but a file in which two columns have the same name is refused.
+- A file in which two columns have the same name is refused, even if they're extra ones.
+- A column whose heading is only spaces and tabs has no name, and such a cell is blank.
 - At the top of the batch folder, any name that's all digits is taken for a batch. So a subfolder called 2026 stops the run, as a gap in the numbers does. The message names it, and the first batch that isn't there.
 - A run stops at anything in the batch folder that may be a misplaced batch: a `batch.json` at any depth other than those of the numbered batches, or a name that starts with the number that the run would take, such as 0002.zip or archive/0002.zip. In a subfolder, a .csv file or a longer number doesn't count.
 - A run also stops at a subfolder that it can't look into, and at a link that leads out of the batch folder. Other files and folders are ignored.

@@ -29,6 +29,8 @@ Each file is CSV, with these columns named in its first row. Dates are written a
 
 Each row has to be on one line. A line break (LF or CR) inside a cell of any input file, even in the header or an extra column, stops the run, which names the file and the line on which that row starts. Otherwise two ditto marks (`"`) would merge the rows between them. Commas and doubled quotes inside quotes are fine, and an earlier batch may have a line break in a name.
 
+Extra columns are ignored, with one exception. In the requests, every cell has to be blank in a column that has no name, or whose name is `amount` with any letter in capitals. Otherwise the run stops and names the file and the line, since an amount that's typed there would leave a request for the whole original.
+
 A spreadsheet drops the 0 that many trace numbers begin with. So in the originals and the requests, a trace number of exactly 14 digits, the first of which isn't 0, is read with a 0 in front, and the run's files show all 15 digits. If an earlier release saved a reversal under the 14 digits, it still counts against that original. Every other trace number is exact text, so 7 isn't 007, and one that has lost two zeros has to be retyped. Nothing is added to an id, a routing number or an account.
 
 **An account may have lost zeros too, and nobody can tell how many.** If any original's trace number needed its zero, a run that succeeds prints one line on standard error that names the originals file. Check that file's account numbers before you send the batch, and withdraw the batch if they're wrong. The requests alone never cause this line.
@@ -86,6 +88,7 @@ If something doesn't fit the file, the run stops, saves nothing and says what it
 - **A folder that loses `latest.txt` with its newest batch,** or loses that batch while the file is absent or behind. That batch's reversals can be sent again.
 - **A withdrawn batch that's put back in place of its replacement, while `latest.txt` lacks the replacement's checksum.** That's when the file is absent, behind, restored from an older copy or holds only a number, when the replacement's run failed before writing it, or when the next batch is being withdrawn too. The replacement's reversals can be sent again.
 - **A withdrawn batch with the same `batch.json` as its replacement.** They reverse the same money, but their reports and bank files may differ.
+- **An amount in any other extra column of the requests,** such as `note`, `amt` or `Amount due`. If `amount` is blank, the whole original is reversed.
 - **An incomplete year of holidays.** One row in the year is enough, so a batch can be dated on a holiday that isn't listed.
 - **An account that lost zeros while no original's trace number needed one.** There's no warning then, and the reversal goes to the account as it's written.
 - **A cut elsewhere in a file.** Whole rows can be lost, and 30.00 can become 3.
@@ -166,7 +169,7 @@ Those proofs start from the options, the rows and `latest.txt` as they were pars
 - That with `--ach`, each row of the originals reaches the library intact, with its account type and class. Without the option, that's proved from the parsed rows.
 - That `rejected.csv` lists every rejection, with its reason and with any lost zero put back.
 - That a lost zero in the originals file sets `needed_zero`, and that the warning about accounts is one line on standard error, names that file and never comes from a run that fails.
-- That a run stops at a calendar with no row in its year, at requests that are cut short, at a missing checksum, and at a `--withdrawn` that isn't allowed.
+- That a run stops at a calendar with no row in its year, at requests that are cut short or have a cell that should be blank, at a missing checksum, and at a `--withdrawn` that isn't allowed.
 - The rest of a bank file: the names, the dates, the sender's fields, the fixed text, and the order of its sections and entries. Also that it's refused only if something doesn't fit.
 - Working out and comparing checksums, how the folder's paths are spelled and its numbered names counted, that the listing skips only unfinished saves, and that a link out of the folder stops the run.
 - That no other batch passes for the one whose checksum is in `latest.txt`, since that rests on working out the checksums, and that a run can go on after a withdrawal that failed.

@@ -74,7 +74,38 @@ pub fn read_sender(text: Str) -> Sender {
   sender
 }
 
-pub fn read_requests(text: Str) -> List<Request> { read_rows<Request>(text) }
+pub data StrayCell { line: Size, column: Size }
+
+StrayCell is Shown {
+  fn text(self) -> LogLine {
+    "column {@column} has to be blank, on line {@line}, since it has no name or is amount with capitals. If that's the request's amount, move it to the amount column"
+  }
+}
+
+pub fn read_requests(text: Str) -> List<Request> {
+  requests = read_rows<Request>(text)
+  refuse_stray_cells(text)
+  requests
+}
+
+// An amount that's typed in such a column leaves its own blank, which asks for the whole original.
+fn may_hide_amount(heading: Str) -> Bool {
+  name = heading.trim_chars(cell_padding)
+  name.is_empty() or (name != "amount" and name.equals_no_case_ascii("amount"))
+}
+
+fn refuse_stray_cells(text: Str) {
+  var sheet = csv.named_reader(text, ',')
+  must_be_blank = sheet.names.map(name => may_hide_amount(name))
+  if not must_be_blank.has(true) { return }
+  while sheet.next() {
+    for at, cell in sheet.row {
+      if must_be_blank[at] and not cell.trim_chars(cell_padding).is_empty() {
+        fail StrayCell { line: sheet.line, column: at + 1 }
+      }
+    }
+  }
+}
 
 // Says whether a requests file ends in a comma that opens its last amount, and then at most spaces
 // and tabs. That may be a file that was cut short, which `read_requests` would take to ask for the

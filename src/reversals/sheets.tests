@@ -153,7 +153,9 @@ test "every input has a row for each line, or is refused at the first row that r
   var text = "\u{feff}"
   for number, note in notes {
     cells: Text = if number == 0 { input.header } else { input.row(number) }
-    text.add(if is_note_first { "{note.cell()},{cells}" } else { "{cells},{note.cell()}" })
+    needs_name = number == 0 and note is :blank and input is :requests
+    extra: Text = if needs_name { "note" } else { note.cell() }
+    text.add(if is_note_first { "{extra},{cells}" } else { "{cells},{extra}" })
     text.add(ending)
   }
 
