@@ -49,6 +49,13 @@ pub fn build(sender: Sender, batch: Batch, originals: Originals, place: Place) -
     every section in file.sections { section.is_from(batch.records, first, originals.all) }
   }
 
+  // No entry line has an account with anything but letters, digits, hyphens and spaces.
+  claim if succeeds and result is some(file) {
+    every section in file.sections {
+      every line in section.entries { line.has_plain_account() }
+    }
+  }
+
   // A section's totals are those of its own lines, and the file's are those of the batch.
   claim if succeeds and result is some(file) {
     every section in file.sections { section.adds_up() }

@@ -52,6 +52,10 @@ pub spec fn Line.cents_going(self, direction: Direction) -> Int {
   if is_debit == (direction is :debit) { value_of_digits(@text.bytes[29..39], 10) } else { 0 }
 }
 
+pub spec fn Line.has_plain_account(self) -> Bool {
+  every byte in @text.bytes[12..29] { byte is 'A'..='Z' | 'a'..='z' | '0'..='9' | '-' | ' ' }
+}
+
 pub spec fn Line.carries(self, record: Reversal, account_type: AccountType) -> Bool {
   bytes = @text.bytes
   bytes[0] == '6'
