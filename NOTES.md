@@ -21,6 +21,7 @@ Each of these has a decision that the owner may want to change.
 14. No zero is ever added to any other trace number, or to any other cell.
 15. No row of an input is ever hidden inside another row.
 16. While `latest.txt` is as the last successful run left it, no batch with other records passes for the one that it names.
+17. No bank file has an account with anything but letters, digits, hyphens and spaces.
 
 ## Other rules
 - Requests are taken in the order of their file. One that doesn't fit in what's left is rejected whole, and never reduced.

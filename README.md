@@ -73,7 +73,7 @@ These reasons follow the others in `rejected.csv`. Such a request uses up neithe
 |-|-|
 | `bad_trace` | The trace number isn't 15 digits |
 | `bad_routing` | The routing number isn't nine digits whose sum, weighted 3, 7, 1 repeatedly, ends in 0 |
-| `bad_account` | The account is over 17 characters or isn't printable ASCII, or its type isn't exactly `checking` or `savings` |
+| `bad_account` | The account is over 17 characters or has anything but ASCII letters, digits, hyphens and spaces, or its type isn't exactly `checking` or `savings` |
 | `bad_class` | The class isn't exactly `CCD`, `PPD`, `TEL` or `WEB` |
 | `amount_too_large` | The reversal is more than 99999999.99 |
 
@@ -139,6 +139,7 @@ For any originals, requests, holidays and earlier batches that the library is gi
 
 For any bank file that the library builds:
 - Each of the batch's records is on exactly one entry line, and there are no others. That line has its routing number, account, direction, amount and trace number, with its original's account type, in a section for its original's class.
+- No entry line's account has anything but ASCII letters, digits, hyphens and spaces.
 - Each section's count, hash, debits and credits are those of its own lines. The file's are those of the batch, and its counts of sections and blocks are true.
 - Every line is 94 printable ASCII characters and a line feed, and lines of 9s fill the last block of ten.
 - The sequences carry on from the count of earlier records, and the modifier from the count of that date's earlier batches. The caller gives both counts.

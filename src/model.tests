@@ -11,7 +11,7 @@ pub type Length = Int where 0 <= it <= 9
 pub type Class = Int where 0 <= it <= 3  // This is a position in `classes`.
 
 // What keeps an original out of a bank file. Trace number 4 does too, since it's short.
-pub type Flaw = routing | account | account_type | class
+pub type Flaw = routing | account | mangled_account | account_type | class
 
 const classes: List<Text> = ["CCD", "PPD", "TEL", "WEB"]
 
@@ -90,7 +90,8 @@ fn Entry.routing(self) -> Text {
 }
 
 fn Entry.account(self) -> Text {
-  if @flaw is :account { "02{@trace}é" } else { "02{@trace}" }
+  if @flaw is :account { return "02{@trace}é" }
+  if @flaw is :mangled_account { "{@trace}.2E+11" } else { "02{@trace}" }
 }
 
 pub fn originals_csv(entries: [Entry]) -> Text {
@@ -159,7 +160,7 @@ fn Model.answer(edit self, ask: Ask, run: Run) -> Str? {
   if run.has_ach {
     if entry.trace == 4 { return "bad_trace" }
     if entry.flaw is :routing { return "bad_routing" }
-    if entry.flaw is :account | :account_type { return "bad_account" }
+    if entry.flaw is :account | :mangled_account | :account_type { return "bad_account" }
     if entry.flaw is :class { return "bad_class" }
   }
 

@@ -35,7 +35,10 @@ pub fn is_routing(text: Str) -> Bool {
   sum % 10 == 0
 }
 
-pub fn is_account(text: Str) -> Bool { text.size <= 17 and is_printable(text) }
+pub fn is_account(text: Str) -> Bool {
+  text.size <= 17
+    and text.bytes.all(byte => byte.is_letter() or byte.is_digit() or byte is '-' | ' ')
+}
 
 pub type Routing = Text where is_routing(it), "isn't a valid routing number"
 pub type Printable = Text where is_printable(it), "must be printable ASCII"
@@ -74,5 +77,6 @@ pub spec fn is_valid_routing(routing: [u8]) -> Bool {
 }
 
 pub spec fn is_valid_account(account: [u8]) -> Bool {
-  account.size <= 17 and are_printable(account)
+  account.size <= 17
+    and every byte in account { byte is 'A'..='Z' | 'a'..='z' | '0'..='9' | '-' | ' ' }
 }

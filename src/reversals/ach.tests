@@ -23,8 +23,9 @@ test "a routing number is nine digits, and a slip in any one of them is noticed"
   }
 }
 
-test "an account is up to 17 printable ASCII characters" {
-  expect is_account(each("1", "12345678901234567", "99-0099 a~"))
+test "an account is up to 17 ASCII letters, digits, hyphens and spaces" {
+  expect is_account(each("1", "12345678901234567", "99-0099 aZ"))
+  expect not is_account(each("99-0099 a~", "1.23457E+11", "'0042", "N/A", "1_2", "1–2"))
   expect not is_account(each("123456789012345678", "1\t2", "1\n2", "1\u{7f}", "1é"))
 }
 

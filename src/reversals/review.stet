@@ -20,7 +20,7 @@ pub table Reason        | explanation: Str {
   // These only apply to a batch that goes by ACH.
   bad_trace             | "the trace number isn't 15 digits"
   bad_routing           | "the routing number isn't nine digits with a correct check digit"
-  bad_account           | "the account is over 17 characters or not printable ASCII, or its type isn't checking or savings"
+  bad_account           | "the account is over 17 characters or has anything but ASCII letters, digits, hyphens and spaces, or its type isn't checking or savings"
   bad_class             | "the class isn't CCD, PPD, TEL or WEB"
   amount_too_large      | "the amount is more than 99999999.99, which is the most that a bank file can hold"
 }
