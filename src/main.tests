@@ -1179,6 +1179,24 @@ test "a run that stops or can't save doesn't warn about accounts" with scenarios
   })
 }
 
+test "a batch that's saved gets the warning about accounts, even if latest.txt can't be written"
+    with scenarios {
+  with_ach_tool(() => {
+    _ = run_command(command("first"))
+    rename("sent/latest.txt", "sent/number.txt")
+    link("sent/latest.txt", "number.txt")
+    write_file(
+      "originals",
+      "{ach_header}\n11000010000001,2027-01-19,debit,011000015,42,Ann Lee,100.00,checking,PPD\n",
+    )
+    printed = run_command(each(command("second"), ach_command("second")))
+    expect printed.exit_code == 3 and saved_text("sent/0002/batch.json").contains(`"account":"42"`)
+    expect printed.stderr.starts_with(
+      account_warning("originals") + "reversals: batch 0002 was saved"
+    )
+  })
+}
+
 // Writes the files of `with_ach_tool` again, with or without the trace number's zero in each.
 fn lose_zero_in_any_files() {
   for path in ["originals", "second"] {
