@@ -448,10 +448,10 @@ fn ach_summary(ach_file: BankFile?) -> Text {
 
 fn run(options: Options) {
   claim if succeeds { save returned _ and io.save returned _ }
-  claim if succeeds {
-    any builder.build(given, _, _, _, _) returned _ {
-      (warn_about_accounts called) == given.needed_zero
-    }
+
+  // Once the batch is saved, the warning about accounts doesn't depend on how the run ends.
+  claim not (save returned _) or any builder.build(given, _, _, _, _) returned _ {
+    (warn_about_accounts called) == given.needed_zero
   }
 
   var sender: Sender? = none

@@ -1197,6 +1197,17 @@ test "a batch that's saved gets the warning about accounts, even if latest.txt c
   })
 }
 
+// A run that's killed, or loses power, can't say anything.
+test "whatever the disk does, a run warns about accounts just if it leaves a batch" with scenarios {
+  set_time_limit(120s)
+  with_ach_tool(() => {
+    write_file("originals", saved_text("originals").replace("011000010000001", "11000010000001"))
+    printed = simulate(only: [:error], () => run_command(ach_command("first")))
+    is_saved = read_file("sent/0001/batch.json") is not none
+    expect printed.stderr.count(account_warning("originals")) == if is_saved { 1 } else { 0 }
+  })
+}
+
 // Writes the files of `with_ach_tool` again, with or without the trace number's zero in each.
 fn lose_zero_in_any_files() {
   for path in ["originals", "second"] {
