@@ -2,7 +2,7 @@
 
 ## Open questions
 Each of these has a decision that the owner may want to change.
-- **Should a run that exits 3 warn about account numbers?** It doesn't, since only a run that succeeds does. But if it was `latest.txt` that couldn't be written, the batch is saved, and may be sent without the warning.
+- **Should a run warn about accounts if it can't tell whether it saved its batch?** It does. That takes a save that fails with its outcome unknown, and then a disk that won't say whether the batch is there. So such a run may warn with no batch.
 
 ## Rules that must always hold
 1. Each reversal pairs with exactly one original. A request that matches none, or several, is rejected.
@@ -32,6 +32,7 @@ Each of these has a decision that the owner may want to change.
 - The id of a rejected request may be used again, so that the request can be corrected.
 - Earlier releases saved trace numbers without their lost zero. Such a record counts against the original with all 15 digits, as rule 3 needs, and its batch is never rewritten.
 - Any original that lost its zero causes the warning about account numbers, even if no request names it or the batch has no records.
+- A save that fails but leaves its batch in the folder counts as saved, for that warning.
 - Every cell of every input loses the spaces and tabs around it, even in quotes. So ` checking` counts as exactly `checking`.
 - Trace numbers and ids are compared as text, once a trace number has its lost zero back. So 007 isn't 7. One that has a no-break space or an invisible character stops the run, and so does an id that still has the report's ' on it.
 - Originals that share a trace number are all unusable, even if they're identical, only one is in the window, or only one has lost its zero.

@@ -33,7 +33,7 @@ Extra columns are ignored, with one exception. In the requests, every cell has t
 
 A spreadsheet drops the 0 that many trace numbers begin with. So in the originals and the requests, a trace number of exactly 14 digits, the first of which isn't 0, is read with a 0 in front, and the run's files show all 15 digits. If an earlier release saved a reversal under the 14 digits, it still counts against that original. Every other trace number is exact text, so 7 isn't 007, and one that has lost two zeros has to be retyped. Nothing is added to an id, a routing number or an account.
 
-**An account may have lost zeros too, and nobody can tell how many.** If any original's trace number needed its zero, a run that succeeds prints one line on standard error that names the originals file. Check that file's account numbers before you send the batch, and withdraw the batch if they're wrong. The requests alone never cause this line.
+**An account may have lost zeros too, and nobody can tell how many.** If any original's trace number needed its zero, a run that saves its batch, even with exit code 3, prints one line on standard error that names the originals file. Check that file's account numbers before you send the batch, and withdraw the batch if they're wrong. The requests alone never cause this line, and nor does a run that saved no batch. A run that's killed may not get to print it.
 
 ### Output
 `batch.json` has the batch's `date`, its `records`, and its control `totals`: the number of records, and the sums of the debits and of the credits among them.
@@ -158,7 +158,7 @@ Of the command, whenever it builds a batch:
 - If `latest.txt` has a checksum, and its batch is among the earlier ones, it saves only if that batch's `checksum.txt` has the same.
 - The batch that it saves isn't dated before the one that it follows.
 - It writes `latest.txt` only after the batch is saved, and for that batch's number and checksum. A run that succeeds has done both.
-- A run that succeeds warns about accounts if `Originals.needed_zero` is true, and otherwise doesn't.
+- A run whose save succeeds warns about accounts if `Originals.needed_zero` is true, and otherwise doesn't, even if it then can't write `latest.txt`. A run that stops before the save never warns.
 
 Those proofs start from the options, the rows and `latest.txt` as they were parsed, and from what the disk returned. They stop at the calls that write the files, and don't say that a run gets that far.
 
@@ -169,7 +169,7 @@ Those proofs start from the options, the rows and `latest.txt` as they were pars
 - That no row of an input is hidden inside another.
 - That with `--ach`, each row of the originals reaches the library intact, with its account type and class. Without the option, that's proved from the parsed rows.
 - That `rejected.csv` lists every rejection, with its reason and with any lost zero put back.
-- That a lost zero in the originals file sets `needed_zero`, and that the warning about accounts is one line on standard error, names that file and never comes from a run that fails.
+- That a lost zero in the originals file sets `needed_zero`, and that the warning about accounts is one line on standard error and names that file. Also that a save that fails gives that warning just if it leaves the batch in the folder, or the disk won't say whether it did.
 - That a run stops at a calendar with no row in its year, at requests that are cut short or have a cell that should be blank, at a missing checksum, and at a `--withdrawn` that isn't allowed.
 - The rest of a bank file: the names, the dates, the sender's fields, the fixed text, and the order of its sections and entries. Also that it's refused only if something doesn't fit.
 - Working out and comparing checksums, how the folder's paths are spelled and its numbered names counted, that the listing skips only unfinished saves, and that a link out of the folder stops the run.

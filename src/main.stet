@@ -6,6 +6,7 @@
 must be proved
 
 import cli
+import error
 import file_trees
 import io
 import json
@@ -434,6 +435,13 @@ fn save(path: Path, batch_json: Str, checksum: Str, report: Str, ach_file: BankF
   })
 }
 
+// A save can fail with its batch in place, as when the last sync does. If the disk won't say
+// whether it is, the batch is taken to be there.
+fn is_left_by(failure: error.Error, path: Path) -> Bool {
+  if failure.had_no_effect() { return false }
+  io.exists(path) catch _ { true }
+}
+
 fn summary(name: Str, outcome: Outcome) -> Text {
   totals = outcome.batch.totals
   "batch {name}: {totals.records} reversed, {outcome.rejections.size} rejected, "
@@ -453,6 +461,8 @@ fn run(options: Options) {
   claim not (save returned _) or any builder.build(given, _, _, _, _) returned _ {
     (warn_about_accounts called) == given.needed_zero
   }
+
+  claim before warn_about_accounts(_) { save called }
 
   var sender: Sender? = none
   if options.ach is some(file) { sender = load(file.path(), text => sheets.read_sender(text)) }
@@ -502,9 +512,14 @@ fn run(options: Options) {
   batch_json = outcome.batch.to_json() + "\n"
   next_checksum = history.chain.next_checksum(batch_json)
   report = sheets.report(outcome.rejections)
-  save(batch_folder(folder, batch_count + 1), batch_json, next_checksum, report, ach_file) catch e {
+  path = batch_folder(folder, batch_count + 1)
+  save(path, batch_json, next_checksum, report, ach_file) catch e {
+    if needed_zero and is_left_by(e, path) { warn_about_accounts(options.originals.path()) }
     fail Failure.not_saved("saving batch {name}: {e}")
   }
+
+  // The batch may now be sent, whatever becomes of this run.
+  if needed_zero { warn_about_accounts(options.originals.path()) }
 
   // This comes second, since a crash may leave latest.txt behind the batches but never ahead.
   io.save(latest_path(folder), layout.latest_line(batch_count + 1, next_checksum)) catch e {
@@ -522,7 +537,6 @@ fn run(options: Options) {
 
   Console.print(summary(name, outcome))
   if delivery is :by_ach { Console.print(ach_summary(ach_file)) }
-  if needed_zero { warn_about_accounts(options.originals.path()) }
 }
 
 fn warn_about_accounts(originals: Path) {

@@ -1168,8 +1168,7 @@ test "only an original's lost zero causes the warning, once, even if no request 
 }
 
 test "a run that stops or can't save doesn't warn about accounts" with scenarios {
-  with_ach_tool(() => {
-    write_file("originals", saved_text("originals").replace("011000010000001", "11000010000001"))
+  with_lost_zero(() => {
     expect run_command(command("absent")) == refusal("absent: no such file or folder")
 
     scenarios.main_host().edit_disk((edit disk) => disk.free_bytes = 0)
@@ -1197,14 +1196,48 @@ test "a batch that's saved gets the warning about accounts, even if latest.txt c
   })
 }
 
-// A run that's killed, or loses power, can't say anything.
-test "whatever the disk does, a run warns about accounts just if it leaves a batch" with scenarios {
-  set_time_limit(120s)
+fn with_lost_zero(scene: fn()) {
   with_ach_tool(() => {
     write_file("originals", saved_text("originals").replace("011000010000001", "11000010000001"))
-    printed = simulate(only: [:error], () => run_command(ach_command("first")))
+    scene()
+  })
+}
+
+test "whichever call to the disk fails, a run warns about accounts just if it leaves a batch"
+    with scenarios {
+  set_time_limit(120s)
+  last_call = 150
+  call = each(0..=last_call)
+  with_lost_zero(() => {
+    scenarios.main_host().edit_disk((edit disk) => disk.failing_calls = [call])
+    printed = run_command(ach_command("first"))
+    scenarios.main_host().edit_disk((edit disk) => {
+      if call == last_call { expect not disk.failing_calls.is_empty() }  // Every call was tried.
+      disk.failing_calls = []
+    })
+
     is_saved = read_file("sent/0001/batch.json") is not none
     expect printed.stderr.count(account_warning("originals")) == if is_saved { 1 } else { 0 }
+  })
+}
+
+// A run that's killed, or loses power, can't say anything.
+test "however many disk errors there are, no batch is left without the warning" with scenarios {
+  set_time_limit(120s)
+  with_lost_zero(() => {
+    printed = simulate(only: [:error], () => run_command(ach_command("first")))
+    warnings = printed.stderr.count(account_warning("originals"))
+    if read_file("sent/0001/batch.json") is not none { expect warnings == 1 }
+    if printed.exit_code == 2 { expect warnings == 0 }
+  })
+}
+
+test "a run that can't find out whether its failed save left a batch gives the warning"
+    with scenarios {
+  faults = "error(Disk.write_at, 1, failed(other)), error(Fs.stat_path, 2, failed(other))"
+  with_lost_zero(() => {
+    printed = simulate(replay: faults, () => run_command(ach_command("first")))
+    expect printed.exit_code == 3 and printed.stderr.starts_with(account_warning("originals"))
   })
 }
 
