@@ -33,7 +33,7 @@ Extra columns are ignored, with one exception. In the requests, every cell has t
 
 A spreadsheet drops the 0 that many trace numbers begin with. So in the originals and the requests, a trace number of exactly 14 digits, the first of which isn't 0, is read with a 0 in front, and the run's files show all 15 digits. If an earlier release saved a reversal under the 14 digits, it still counts against that original. Every other trace number is exact text, so 7 isn't 007, and one that has lost two zeros has to be retyped. Nothing is added to an id, a routing number or an account.
 
-**An account may have lost zeros too, and nobody can tell how many.** If any original's trace number needed its zero, a run that saves its batch, even with exit code 3, prints one line on standard error that names the originals file. Check that file's account numbers before you send the batch, and withdraw the batch if they're wrong. The requests alone never cause this line, and nor does a run that saved no batch. A run that's killed may not get to print it.
+**An account may have lost zeros too, and nobody can tell how many.** If any original's trace number needed its zero, a run that saves its batch, even with exit code 3, prints one line on standard error that names the originals file. Check that file's account numbers before you send the batch, and withdraw the batch if they're wrong. The requests alone never cause this line, and nor does a run that saved no batch, unless a failing disk keeps it from finding that out. A run that's killed may not get to print it.
 
 ### Output
 `batch.json` has the batch's `date`, its `records`, and its control `totals`: the number of records, and the sums of the debits and of the credits among them.

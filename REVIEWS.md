@@ -37,7 +37,7 @@ None was found that loses data or gives a wrong batch. There's one small one.
 1. **A folder that's given as `sent/.` is refused.** With sound inputs and an empty folder, the run should save batch 0001, as it does for `sent`, `sent/./`, or `.` from inside. It exits 2 with `(an invalid path, such as one with a name that's empty, . or .., or contains a slash): the path or the operation is invalid`, which doesn't say which path. Nothing is written.
 
 ### For the owner to decide
-Each of these was tried. They're worst first.
+Each of these was tried. They're worst first. The withdrawn batch, the mangled account, the missing warning and the ditto marks have since been fixed.
 
 | What was tried | What happened | The alternative |
 |-|-|-|
@@ -67,7 +67,7 @@ None was found that loses data or reverses too much. They're worst first.
 3. **Some links that don't lead out of the folder stop the run.** NOTES.md says that these are ignored. A link to itself, as `ln -s latest sent/` makes, exits 2 with `sent/latest: the path or the operation is invalid`, and one to `latest.txt/x` with `it isn't a folder`. A link to `../sent/0001` is said to lead out, after a paragraph about editing package.stet. Nothing is written.
 
 ### For the owner to decide
-Each of these was tried. The first four exit 0 with no warning, and they're worst first.
+Each of these was tried. The first four exit 0 with no warning, and they're worst first. The ditto marks and the amount that's one cell off have since been fixed.
 
 | What was tried | What happened | The alternative |
 |-|-|-|
