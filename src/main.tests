@@ -30,23 +30,25 @@ fn command(requests: Str, date: Str = "2027-01-19") -> Text {
   "originals {requests} calendar sent --date {date}"
 }
 
-fn refusal(message: Str) -> CommandResult {
-  CommandResult { exit_code: 2, stderr: "reversals: {message}\n" }
-}
-
-// Returns every name in the batch folder, with its bytes if it's a file.
+// Returns every name in the batch folder, with its bytes if it's a file. That includes any that a
+// test has denied to the program.
 fn folder_contents() -> List<(Text, List<u8>?)> {
+  denied = scenarios.main_host().edit_disk((edit disk) => replace(edit disk.denied, []))
   entries = io.walk("sent", enter: _ => true) catch e { panic("{e}") }
-  entries.map(entry => (entry.name, read_file_bytes("sent/{entry.name}")))
+  contents = entries.map(entry => (entry.name, read_file_bytes("sent/{entry.name}")))
+  scenarios.main_host().edit_disk((edit disk) => disk.denied = denied)
+  contents
 }
 
-// Expects the run to stop, with nothing saved or changed, and returns its message.
+// Expects the run to stop, with nothing saved or changed. Returns its message, without the
+// program's name or the line break.
 fn stop_message(arguments: Str) -> Text {
   contents = folder_contents()
   printed = run_command(arguments)
   expect printed.stdout == "" and printed.exit_code == 2
   expect folder_contents() == contents
-  printed.stderr
+  expect printed.stderr.starts_with("reversals: ") and printed.stderr.ends_with("\n")
+  printed.stderr.trim_prefix("reversals: ").trim_suffix("\n")
 }
 
 test "a run saves the batch and the report" with scenarios {
@@ -72,7 +74,7 @@ test "--window sets the number of business days" with scenarios {
   with_tool(() => {
     expect run_command(command("first") + " --window 6").stdout
       == "batch 0001: 2 reversed, 0 rejected, debits 25.00, credits 60.00\n"
-    expect run_command(command("first") + " --window=-1").exit_code == 2
+    expect stop_message(command("first") + " --window=-1").contains("--window")
   })
 }
 
@@ -108,9 +110,8 @@ test "a request isn't carried out again when the report is used as the requests"
   with_tool(() => {
     write_file("partial", "id,trace,amount\n007,1,30\n")
     for _ in 0..2 { _ = run_command(command("partial")) }
-    expect run_command(command("sent/0002/rejected.csv")) == refusal(
-      "sent/0002/rejected.csv: id: remove the ' that the report added for spreadsheets, on line 2"
-    )
+    expect stop_message(command("sent/0002/rejected.csv"))
+      == "sent/0002/rejected.csv: id: remove the ' that the report added for spreadsheets, on line 2"
   })
 }
 
@@ -121,19 +122,19 @@ test "a no-break space doesn't make a new request, or hide an original's twin" w
   )
   with_tool(() => {
     write_file(path, text)
-    expect run_command(command("first"))
-      == refusal("{path}: {column}: has a space or a character that can't be seen, on line {line}")
+    expect stop_message(command("first"))
+      == "{path}: {column}: has a space or a character that can't be seen, on line {line}"
   })
 }
 
 test "bad input writes nothing" with scenarios {
   with_tool(() => {
     write_file("bad", "id,trace,amount\nR1,1,5\nR2,1,five\n")
-    expect run_command(command("bad"))
-      == refusal("bad: amount: must be a number with at most 2 decimal places, on line 3")
-    expect run_command(command("absent")) == refusal("absent: no such file or folder")
-    expect run_command("originals first calendar sent --date 2027-01-18")
-      == refusal("2027-01-18 isn't a business day")
+    expect stop_message(command("bad"))
+      == "bad: amount: must be a number with at most 2 decimal places, on line 3"
+    expect stop_message(command("absent")) == "absent: no such file or folder"
+    expect stop_message("originals first calendar sent --date 2027-01-18")
+      == "2027-01-18 isn't a business day"
     expect read_file("sent/0001/batch.json") is none
   })
 }
@@ -142,8 +143,8 @@ test "requests that are cut off before an amount don't reverse the whole origina
   with_tool(() => {
     write_file("cut", "id,trace,amount\nR1,1,{each("", " ", "\t", "  \t ")}")
     expect stop_message(command("cut"))
-      == "reversals: cut: it ends just before an amount, so it may have been cut short. "
-        + "Get the whole file, or if that amount is meant to be blank, add a line break\n"
+      == "cut: it ends just before an amount, so it may have been cut short. "
+        + "Get the whole file, or if that amount is meant to be blank, add a line break"
   })
 }
 
@@ -193,9 +194,8 @@ test "only a blank amount at the very end needs a line break" with scenarios {
 test "a calendar that contradicts itself is refused" with scenarios {
   with_tool(() => {
     write_file("calendar", "date,kind\n2027-01-18,business\n2027-01-18,holiday\n")
-    expect run_command(command("first")) == refusal(
-      `calendar: "2027-01-18" is listed as a business day, but it's a holiday or at a weekend`
-    )
+    expect stop_message(command("first"))
+      == `calendar: "2027-01-18" is listed as a business day, but it's a holiday or at a weekend`
   })
 }
 
@@ -203,8 +203,8 @@ test "last year's calendar doesn't allow a batch on this year's holiday" with sc
   with_tool(() => {
     write_file("calendar", "date,kind\n2026-11-26,holiday\n2026-12-25,holiday\n")
     expect stop_message(command("first", "2027-01-18"))
-      == "reversals: calendar: no row is in 2027. "
-        + "Add that year's holidays, or a business day if it has none\n"
+      == "calendar: no row is in 2027. "
+        + "Add that year's holidays, or a business day if it has none"
   })
 }
 
@@ -230,16 +230,15 @@ test "a batch whose total would overflow isn't saved" with scenarios {
       "originals",
       "trace,date,direction,routing,account,name,amount\n1,{largest}\n2,{largest}\n",
     )
-    expect run_command(command("first"))
-      == refusal("the batch's total is too large, so split the requests")
+    expect stop_message(command("first")) == "the batch's total is too large, so split the requests"
     expect read_file("sent/0001/batch.json") is none
   })
 }
 
 test "a misspelled folder isn't taken for an empty history" with scenarios {
   with_tool(() => {
-    expect run_command("originals first calendar snet --date 2027-01-19")
-      == refusal("snet/: no such file or folder")
+    expect stop_message("originals first calendar snet --date 2027-01-19")
+      == "snet/: no such file or folder"
   })
 }
 
@@ -249,16 +248,16 @@ test "an earlier batch that's altered, copied or missing stops the run" with sce
     saved = read_file("sent/0001/batch.json") else panic("the first run saved it")
 
     write_file("sent/0001/batch.json", saved.replace(`"amount":60.00`, `"amount":6.00`))
-    expect run_command(command("second"))
-      == refusal("sent/0001/batch.json: the credit total doesn't match the records")
+    expect stop_message(command("second"))
+      == "sent/0001/batch.json: the credit total doesn't match the records"
 
     remove_file("sent/0001/batch.json")
-    expect run_command(command("second")) == refusal("sent/0001/batch.json: no such file or folder")
+    expect stop_message(command("second")) == "sent/0001/batch.json: no such file or folder"
 
     write_file("sent/0001/batch.json", saved)
     write_file("sent/0002/batch.json", saved)
-    expect run_command(command("second"))
-      == refusal("sent/0002/batch.json: request R1 was already carried out")
+    expect stop_message(command("second"))
+      == "sent/0002/batch.json: request R1 was already carried out"
   })
 }
 
@@ -267,11 +266,8 @@ fn saved_text(path: Str) -> Text { read_file(path) else panic("a run saved it") 
 // What latest.txt holds once a run has saved this batch.
 fn latest_for(number: Int) -> Text { "000{number} " + saved_text("sent/000{number}/checksum.txt") }
 
-fn wrong_checksum(name: Str) -> CommandResult {
-  refusal(
-    "sent/{name}/checksum.txt: "
-      + "the checksum doesn't match, so it or a batch has changed since it was saved"
-  )
+fn wrong_checksum(name: Str) -> Text {
+  "sent/{name}/checksum.txt: the checksum doesn't match, so it or a batch has changed since it was saved"
 }
 
 test "damage that leaves the control totals right still stops the run" with scenarios {
@@ -284,7 +280,7 @@ test "damage that leaves the control totals right still stops the run" with scen
   with_tool(() => {
     _ = run_command(command("first"))
     write_file("sent/0001/batch.json", saved_text("sent/0001/batch.json").replace(good, bad))
-    expect run_command(command("second")) == wrong_checksum("0001")
+    expect stop_message(command("second")) == wrong_checksum("0001")
     expect read_file("sent/0002/batch.json") is none
   })
 }
@@ -299,7 +295,7 @@ test "changing any one byte of a saved batch or its checksum stops the run" with
       var damaged = copy saved.bytes
       damaged[at] ^= 1
       write_file(path, damaged)
-      expect run_command(command("second")).exit_code == 2
+      _ = stop_message(command("second"))
     }
 
     write_file(path, saved)
@@ -318,7 +314,7 @@ test "a checksum or a subfolder that can't be read isn't taken to be absent" wit
     _ = run_command(command("first"))
     write_file("sent/archive/notes.txt", "")
     scenarios.main_host().edit_disk((edit disk) => disk.denied = [path])
-    expect run_command(command("second")) == refusal("{named}: access is denied")
+    expect stop_message(command("second")) == "{named}: access is denied"
   })
 }
 
@@ -329,7 +325,7 @@ test "a batch can't be replaced by another that's whole" with scenarios {
       write_file("sent/0001/{file}", saved_text("sent/0002/{file}"))
     }
 
-    expect run_command(command("first")) == wrong_checksum("0001")
+    expect stop_message(command("first")) == wrong_checksum("0001")
   })
 }
 
@@ -337,10 +333,9 @@ test "a checksum that's lost stops the run" with scenarios {
   with_tool(() => {
     for _ in 0..2 { _ = run_command(command("first")) }
     remove_file("sent/0002/checksum.txt")
-    expect run_command(command("second")) == refusal(
-      "sent/0002/checksum.txt: the checksum is missing, so the batch can't be trusted. "
+    expect stop_message(command("second"))
+      == "sent/0002/checksum.txt: the checksum is missing, so the batch can't be trusted. "
         + "Restore it from a backup"
-    )
   })
 }
 
@@ -361,7 +356,7 @@ test "whichever batches have lost their checksums, the run stops at the first" w
     for number in lost { remove_file("sent/000{number}/checksum.txt") }
     if lost.first() is some(number) {
       expect stop_message(command("second"))
-        .starts_with("reversals: sent/000{number}/checksum.txt: the checksum is missing")
+        .starts_with("sent/000{number}/checksum.txt: the checksum is missing")
     } else {
       expect run_command(command("second")).stdout.starts_with("batch 0004: 1 reversed")
     }
@@ -418,10 +413,9 @@ test "an earlier release's batch still counts if it has a line break in a name" 
 test "a gap in the batch numbers stops the run" with scenarios {
   with_tool(() => {
     write_file("sent/0002/batch.json", "")
-    expect run_command(command("first")) == refusal(
-      "sent/0002: this is named like a batch, but there's no batch 0001. "
+    expect stop_message(command("first"))
+      == "sent/0002: this is named like a batch, but there's no batch 0001. "
         + "Put that batch back, or rename 0002 if it isn't a batch"
-    )
   })
 }
 
@@ -429,8 +423,7 @@ test "a subfolder called 2026 stops the run, which names it" with scenarios {
   with_tool(() => {
     _ = run_command(command("first"))
     write_file("sent/2026/notes.txt", "")
-    printed = run_command(command("second"))
-    expect printed.exit_code == 2 and printed.stderr.starts_with("reversals: sent/2026: ")
+    expect stop_message(command("second")).starts_with("sent/2026: ")
   })
 }
 
@@ -442,9 +435,9 @@ test "any numbered name that's out of sequence is named, with the batch that isn
   with_tool(() => {
     for _ in 0..batch_count { _ = run_command(command("first")) }
     write_file("sent/{name}{inside}", "")
-    printed = run_command(command("second"))
-    expect printed.exit_code == 2 and printed.stderr.starts_with("reversals: sent/{name}: ")
-    expect printed.stderr.contains("batch 000{batch_count + 1}")
+    message = stop_message(command("second"))
+    expect message.starts_with("sent/{name}: ")
+    expect message.contains("batch 000{batch_count + 1}")
   })
 }
 
@@ -471,8 +464,8 @@ test "renaming or moving the newest batch stops the run until it's put back" wit
     _ = run_command(command("first"))
 
     rename("sent/0001", place)
-    expect run_command(command_past_latest("first", 1))
-      == refusal("{stray}: this may be a batch that was renamed or moved")
+    expect stop_message(command_past_latest("first", 1))
+      == "{stray}: this may be a batch that was renamed or moved"
 
     rename(place, "sent/0001")
     expect run_command(command("first")).stdout.starts_with("batch 0002: 0 reversed")
@@ -484,8 +477,8 @@ test "zipping the newest batch into a subfolder stops the run" with scenarios {
     _ = run_command(command("first"))
     rename("sent/0001", "zipped")
     write_file("sent/archive/0001.zip", "PK")
-    expect run_command(command_past_latest("first", 1))
-      == refusal("sent/archive/0001.zip: this may be a batch that was renamed or moved")
+    expect stop_message(command_past_latest("first", 1))
+      == "sent/archive/0001.zip: this may be a batch that was renamed or moved"
   })
 }
 
@@ -507,8 +500,8 @@ test "moving the newest batch into a subfolder that's a link stops the run" with
     write_file("other-disk/notes.txt", "")
     link("sent/archive", "../other-disk")
     rename("sent/0001", "other-disk/0001")
-    expect run_command(command_past_latest("first", 1))
-      == refusal("sent/archive: this link leads out of the folder, and may hide a batch")
+    expect stop_message(command_past_latest("first", 1))
+      == "sent/archive: this link leads out of the folder, and may hide a batch"
   })
 }
 
@@ -534,7 +527,7 @@ test "a batch that's put away under its number, anywhere and in any form, is nev
       link("sent/linked", "../other-disk")
     }
 
-    expect run_command(command_past_latest("second", 2)).exit_code == 2
+    _ = stop_message(command_past_latest("second", 2))
     expect read_file("sent/0002/batch.json") is none
   })
 }
@@ -544,8 +537,8 @@ test "a batch that's moved out of the folder isn't sent again" with scenarios {
     _ = run_command(command("first"))
     rename("sent/0001", "elsewhere")
     expect stop_message(command("first"))
-      == "reversals: sent/latest.txt names batch 0001, which is missing. "
-        + "Put it back, or if it was withdrawn before it was sent, give --withdrawn 1\n"
+      == "sent/latest.txt names batch 0001, which is missing. "
+        + "Put it back, or if it was withdrawn before it was sent, give --withdrawn 1"
 
     rename("elsewhere", "sent/0001")
     expect run_command(command("first")).stdout.starts_with("batch 0002: 0 reversed")
@@ -560,15 +553,15 @@ test "the newest batch is withdrawn by taking it out of the folder, and saying s
     rename("sent/0001", "withdrawn")
     expect run_command(arguments) == first_run
     expect stop_message(arguments)
-      == "reversals: --withdrawn 1 isn't allowed: it's only for the batch that sent/latest.txt "
-        + "names, once that batch's folder is removed. Check the number, or leave the option out\n"
+      == "--withdrawn 1 isn't allowed: it's only for the batch that sent/latest.txt "
+        + "names, once that batch's folder is removed. Check the number, or leave the option out"
   })
 }
 
 fn not_last_saved(number: Int) -> Text {
-  "reversals: batch 000{number} isn't the one last saved under that number, says sent/latest.txt. "
+  "batch 000{number} isn't the one last saved under that number, says sent/latest.txt. "
     + "Put the right batch back. Only if this one was saved by a run with --withdrawn {number} "
-    + "that then crashed or failed, write just 000{number} in latest.txt\n"
+    + "that then crashed or failed, write just 000{number} in latest.txt"
 }
 
 test "a withdrawn batch that's put back doesn't pass for its replacement" with scenarios {
@@ -644,8 +637,8 @@ test "a latest.txt that holds no batch number stops the run" with scenarios {
     _ = run_command(command("first"))
     write_file("sent/latest.txt", text)
     expect stop_message(command("second"))
-      == "reversals: sent/latest.txt: holds no batch number. "
-        + "Restore it, or write the newest batch's number in it\n"
+      == "sent/latest.txt: holds no batch number. "
+        + "Restore it, or write the newest batch's number in it"
 
     write_file("sent/latest.txt", each("1", "0001\r\n"))
     expect run_command(command("second")).stdout.starts_with("batch 0002: 1 reversed")
@@ -665,9 +658,9 @@ test "a latest.txt that can't be read isn't taken to be absent" with scenarios {
       :link_out => link("sent/latest.txt", "../outside")
     }
 
-    expect stop_message(command("first")).starts_with("reversals: sent/latest.txt: ")
+    expect stop_message(command("first")).starts_with("sent/latest.txt: ")
     expect stop_message(command("first") + " --withdrawn 1")
-      .starts_with("reversals: --withdrawn 1 isn't allowed: sent/latest.txt: ")
+      .starts_with("--withdrawn 1 isn't allowed: sent/latest.txt: ")
   })
 }
 
@@ -937,15 +930,14 @@ test "a later run doesn't need an earlier bank file" with scenarios {
 
 test "a bank or originals that --ach can't use stop the run, which names the file" with scenarios {
   with_ach_tool(() => {
-    expect stop_message(command("first") + " --ach absent")
-      == "reversals: absent: no such file or folder\n"
+    expect stop_message(command("first") + " --ach absent") == "absent: no such file or folder"
 
     write_file("originals", originals_file)
-    expect stop_message(ach_command("first")).starts_with("reversals: originals: account_type: ")
+    expect stop_message(ach_command("first")).starts_with("originals: account_type: ")
 
     write_file("bank", "{bank_csv}\n021000021,Second Bank,Acme Payroll,1123456789")
     expect stop_message(ach_command("first"))
-      == "reversals: bank: needs exactly one row below its header, but has 2\n"
+      == "bank: needs exactly one row below its header, but has 2"
   })
 }
 
@@ -956,7 +948,7 @@ test "a date's 37th batch can't have a bank file, and the next day starts again 
     for _ in 1..=35 { _ = run_command(command("nothing")) }
     expect run_command(ach_command("first")).stdout.contains("bank file 9: ")
     expect stop_message(ach_command("second"))
-      == "reversals: the bank file has no modifier left, since 36 batches already have this date\n"
+      == "the bank file has no modifier left, since 36 batches already have this date"
     expect run_command(ach_command("nothing")).stdout.ends_with("\nno bank file\n")
     expect run_command(ach_command("second", "2027-01-20")).stdout
       .contains("bank file A: sequence 0000002 ")
@@ -981,7 +973,7 @@ test "a batch whose total doesn't fit a bank file isn't saved" with scenarios {
     write_file("originals", ach_header + rows.join(""))
     write_file("all", "id,trace,amount\n" + traces.map(trace => "{trace},{trace},\n").join(""))
     expect stop_message(ach_command("all"))
-      == "reversals: the bank file's debit total is too large, so split the requests\n"
+      == "the bank file's debit total is too large, so split the requests"
   })
 }
 
@@ -1169,7 +1161,7 @@ test "only an original's lost zero causes the warning, once, even if no request 
 
 test "a run that stops or can't save doesn't warn about accounts" with scenarios {
   with_lost_zero(() => {
-    expect run_command(command("absent")) == refusal("absent: no such file or folder")
+    expect stop_message(command("absent")) == "absent: no such file or folder"
 
     scenarios.main_host().edit_disk((edit disk) => disk.free_bytes = 0)
     printed = run_command(command("first"))
@@ -1465,8 +1457,8 @@ test "ditto marks don't merge two originals, or hide a request or a holiday" wit
   with_january_7(() => {
     write_file(path, text)
     expect stop_message(command("whole", "2027-01-07") + each("", " --ach bank"))
-      == "reversals: {path}: a cell has a line break in it, in the row that starts on line 3. "
-        + "Remove the break, or any quote that isn't closed, such as a ditto mark\n"
+      == "{path}: a cell has a line break in it, in the row that starts on line 3. "
+        + "Remove the break, or any quote that isn't closed, such as a ditto mark"
   })
 }
 
@@ -1478,8 +1470,8 @@ test "an amount that's one cell off doesn't reverse the whole original" with sce
   with_january_7(() => {
     write_file("one-off", text)
     expect stop_message(command("one-off", "2027-01-07"))
-      == "reversals: one-off: column 4 has to be blank, on line {line}, since it has no name or is "
-        + "amount with capitals. If that's the request's amount, move it to the amount column\n"
+      == "one-off: column 4 has to be blank, on line {line}, since it has no name or is "
+        + "amount with capitals. If that's the request's amount, move it to the amount column"
   })
 }
 
@@ -1549,7 +1541,7 @@ fn compare_with_model(entries: [Entry], steps: [(Run, Bool)]) {
       option = if expected.withdrawn is some(number) { " --withdrawn {number}" } else { "" }
       arguments = "originals requests calendar sent {run.options()}{option}"
       output = expected.run(run) catch stop {
-        expect stop_message(arguments) == "reversals: {stop.message}\n"
+        expect stop_message(arguments) == stop.message
         continue
       }
 
