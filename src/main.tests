@@ -30,6 +30,9 @@ fn command(requests: Str, date: Str = "2027-01-19") -> Text {
   "originals {requests} calendar sent --date {date}"
 }
 
+// A batch's name. The tests don't take it from the code that they check.
+fn name_of(number: Int) -> Text { number.zero_pad(4) }
+
 // Returns every name in the batch folder, with its bytes if it's a file. That includes any that a
 // test has denied to the program.
 fn folder_contents() -> List<(Text, List<u8>?)> {
@@ -264,10 +267,12 @@ test "an earlier batch that's altered, copied or missing stops the run" with sce
 fn saved_text(path: Str) -> Text { read_file(path) else panic("a run saved it") }
 
 // What latest.txt holds once a run has saved this batch.
-fn latest_for(number: Int) -> Text { "000{number} " + saved_text("sent/000{number}/checksum.txt") }
+fn latest_for(number: Int) -> Text {
+  "{name_of(number)} " + saved_text("sent/{name_of(number)}/checksum.txt")
+}
 
-fn wrong_checksum(name: Str) -> Text {
-  "sent/{name}/checksum.txt: the checksum doesn't match, so it or a batch has changed since it was saved"
+fn wrong_checksum(number: Int) -> Text {
+  "sent/{name_of(number)}/checksum.txt: the checksum doesn't match, so it or a batch has changed since it was saved"
 }
 
 test "damage that leaves the control totals right still stops the run" with scenarios {
@@ -280,7 +285,7 @@ test "damage that leaves the control totals right still stops the run" with scen
   with_tool(() => {
     _ = run_command(command("first"))
     write_file("sent/0001/batch.json", saved_text("sent/0001/batch.json").replace(good, bad))
-    expect stop_message(command("second")) == wrong_checksum("0001")
+    expect stop_message(command("second")) == wrong_checksum(1)
     expect read_file("sent/0002/batch.json") is none
   })
 }
@@ -325,7 +330,7 @@ test "a batch can't be replaced by another that's whole" with scenarios {
       write_file("sent/0001/{file}", saved_text("sent/0002/{file}"))
     }
 
-    expect stop_message(command("first")) == wrong_checksum("0001")
+    expect stop_message(command("first")) == wrong_checksum(1)
   })
 }
 
@@ -353,10 +358,10 @@ test "whichever batches have lost their checksums, the run stops at the first" w
   lost = [1, 2, 3].filter(_ => each(true, false))
   with_tool(() => {
     for _ in 1..=3 { _ = run_command(command("first")) }
-    for number in lost { remove_file("sent/000{number}/checksum.txt") }
+    for number in lost { remove_file("sent/{name_of(number)}/checksum.txt") }
     if lost.first() is some(number) {
       expect stop_message(command("second"))
-        .starts_with("sent/000{number}/checksum.txt: the checksum is missing")
+        .starts_with("sent/{name_of(number)}/checksum.txt: the checksum is missing")
     } else {
       expect run_command(command("second")).stdout.starts_with("batch 0004: 1 reversed")
     }
@@ -367,13 +372,13 @@ test "whichever batches have lost their checksums, the run stops at the first" w
 fn rewrite_checksums(batch_count: Int) {
   var chain = Chain.new()
   for number in 1..=batch_count {
-    text = saved_text("sent/000{number}/batch.json")
+    text = saved_text("sent/{name_of(number)}/batch.json")
     checksum = chain.next_checksum(text)
-    write_file("sent/000{number}/checksum.txt", checksum)
+    write_file("sent/{name_of(number)}/checksum.txt", checksum)
     chain.add(text, checksum)
   }
 
-  write_file("sent/latest.txt", "000{batch_count}\n")
+  write_file("sent/latest.txt", "{name_of(batch_count)}\n")
 }
 
 test "if an earlier release left the dates out of order, only the newest batch's counts"
@@ -437,7 +442,7 @@ test "any numbered name that's out of sequence is named, with the batch that isn
     write_file("sent/{name}{inside}", "")
     message = stop_message(command("second"))
     expect message.starts_with("sent/{name}: ")
-    expect message.contains("batch 000{batch_count + 1}")
+    expect message.contains("batch {name_of(batch_count + 1)}")
   })
 }
 
@@ -559,9 +564,9 @@ test "the newest batch is withdrawn by taking it out of the folder, and saying s
 }
 
 fn not_last_saved(number: Int) -> Text {
-  "batch 000{number} isn't the one last saved under that number, says sent/latest.txt. "
+  "batch {name_of(number)} isn't the one last saved under that number, says sent/latest.txt. "
     + "Put the right batch back. Only if this one was saved by a run with --withdrawn {number} "
-    + "that then crashed or failed, write just 000{number} in latest.txt"
+    + "that then crashed or failed, write just {name_of(number)} in latest.txt"
 }
 
 test "a withdrawn batch that's put back doesn't pass for its replacement" with scenarios {
@@ -592,11 +597,13 @@ type Version = Int where 0 <= it <= 5
 type Handling = add(Asked) | withdraw_for(Asked) | put_back(Version)
 
 fn batch_files(number: Int) -> List<(Text, Text)> {
-  ["batch.json", "checksum.txt"].map(file => ("{file}", saved_text("sent/000{number}/{file}")))
+  ["batch.json", "checksum.txt"].map(
+    file => ("{file}", saved_text("sent/{name_of(number)}/{file}"))
+  )
 }
 
 fn put_batch(number: Int, files: [(Text, Text)]) {
-  for (file, text) in files { write_file("sent/000{number}/{file}", text) }
+  for (file, text) in files { write_file("sent/{name_of(number)}/{file}", text) }
 }
 
 test "however batches are withdrawn and put back, a run only follows the one last saved" (
@@ -613,19 +620,19 @@ test "however batches are withdrawn and put back, a run only follows the one las
       match step {
         :add(_) => newest += 1
         :withdraw_for(_) => {
-          remove_tree("sent/000{newest}")
+          remove_tree("sent/{name_of(newest)}")
           arguments.add(" --withdrawn {newest}")
         }
         :put_back(version) => {
           other = versions[version % versions.size]
           put_batch(newest, other)
-          if other != last_saved { expect stop_message(arguments).contains("000{newest}") }
+          if other != last_saved { expect stop_message(arguments).contains("{name_of(newest)}") }
           put_batch(newest, last_saved)
           continue
         }
       }
 
-      expect run_command(arguments).stdout.starts_with("batch 000{newest}: ")
+      expect run_command(arguments).stdout.starts_with("batch {name_of(newest)}: ")
       versions.push(batch_files(newest))
     }
   })
@@ -714,11 +721,11 @@ test "while latest.txt names a missing batch, only a run that's told of its with
   with_tool(() => {
     for _ in 1..=3 { expect run_command(command("first")).exit_code == 0 }
     for number in 1..=3 {
-      if not kept.has(number) { rename("sent/000{number}", "gone-{number}") }
+      if not kept.has(number) { rename("sent/{name_of(number)}", "gone-{number}") }
     }
 
     remove_file("sent/latest.txt")
-    if latest > 0 { write_file("sent/latest.txt", "000{latest}\n") }
+    if latest > 0 { write_file("sent/latest.txt", "{name_of(latest)}\n") }
     arguments = command("second") + if withdrawn > 0 { " --withdrawn {withdrawn}" } else { "" }
 
     next = kept.size + 1
@@ -726,12 +733,12 @@ test "while latest.txt names a missing batch, only a run that's told of its with
     if withdrawn > 0 and (has_gap or withdrawn != latest or withdrawn != next) {
       expect stop_message(arguments).contains("--withdrawn {withdrawn}")
     } else if withdrawn == 0 and latest > 0 and not kept.has(latest) {
-      expect stop_message(arguments).contains("batch 000{latest}")
+      expect stop_message(arguments).contains("batch {name_of(latest)}")
     } else if has_gap {
       expect stop_message(arguments).contains("there's no batch")
     } else {
       reversed = if kept.has(1) { 1 } else { 2 }  // Only the first batch reversed anything.
-      expect run_command(arguments).stdout.starts_with("batch 000{next}: {reversed} reversed")
+      expect run_command(arguments).stdout.starts_with("batch {name_of(next)}: {reversed} reversed")
       expect read_file("sent/latest.txt") == latest_for(next)
     }
   })
@@ -811,7 +818,7 @@ test "whatever fails, latest.txt is whole, and only moves on to a batch that was
     scenarios.power_loss()
 
     latest = read_file("sent/latest.txt")
-    is_saved = read_file("sent/000{number}/batch.json") is not none
+    is_saved = read_file("sent/{name_of(number)}/batch.json") is not none
     if printed.exit_code == 0 or latest != earlier {
       expect is_saved and latest == latest_for(number)
     }
@@ -1277,8 +1284,8 @@ test "money that an earlier release reversed without the zero isn't reversed aga
 }
 
 // Returns the id, the trace number and the reason of each of a batch's rejections.
-fn rejections_in(name: Str) -> List<Text> {
-  rows = csv.rows(saved_text("sent/{name}/rejected.csv"), ',') catch e { panic("{e}") }
+fn rejections_in(number: Int) -> List<Text> {
+  rows = csv.rows(saved_text("sent/{name_of(number)}/rejected.csv"), ',') catch e { panic("{e}") }
   rows[1..].map(row => "{csv.unescape_formula(row[0])} {csv.unescape_formula(row[1])} {row[3]}")
 }
 
@@ -1374,7 +1381,7 @@ test "a day's batches, from files that a spreadsheet has saved, get back just th
       stdout: "batch 0003: 1 reversed, 5 rejected, debits 0.00, credits 30.00\n",
     }
 
-    expect rejections_in("0003") == [
+    expect rejections_in(3) == [
       "R5 1000010000007 no_original",
       "R6 01000010000007 no_original",
       "R7 1100001000000A no_original",
@@ -1389,7 +1396,7 @@ test "a day's batches, from files that a spreadsheet has saved, get back just th
         stderr: account_warning("short.csv"),
       }
 
-    expect rejections_in("0004") == [
+    expect rejections_in(4) == [
       "R11 011000010000013 bad_routing",
       "R12 01000010000014 bad_trace",
       "R13 011000010000015 window_closed",
@@ -1499,7 +1506,7 @@ test "an account that a spreadsheet has mangled is rejected with --ach, and take
           + "bank file A: sequence 0000001 to 0000002, hash 0003200003\n",
       }
 
-    expect rejections_in("0001") == [3, 4, 5].map(at => "R{at} 01100001000000{at} bad_account")
+    expect rejections_in(1) == [3, 4, 5].map(at => "R{at} 01100001000{name_of(at)} bad_account")
     expect saved_text("sent/0001/rejected.csv")
       .contains("ASCII letters, digits, hyphens and spaces")
 
@@ -1524,7 +1531,7 @@ test "an account that a spreadsheet has mangled is rejected with --ach, and take
       stdout: "batch 0002: 1 reversed, 1 rejected, debits 0.00, credits 40.00\n",
     }
 
-    expect rejections_in("0002") == ["R6 011000010000001 fully_reversed"]
+    expect rejections_in(2) == ["R6 011000010000001 fully_reversed"]
   })
 }
 

@@ -55,6 +55,8 @@ pub fn date(day: Day) -> Text {
   if day <= 8 { "2028-02-{21 + day}" } else { "2028-03-0{day - 8}" }
 }
 
+fn batch_name(number: Int) -> Text { number.zero_pad(4) }
+
 fn money(cents: Int) -> Text {
   if cents < 0 { "-0.0{-cents}" } else { "0.{cents.zero_pad(2)}" }
 }
@@ -232,7 +234,7 @@ pub fn Model.withdraw(edit self) -> Text? {
   _ = try @batch_days.pop()
   @sent.retain(sent => sent.batch != number)
   @withdrawn = number
-  "000{number}"
+  batch_name(number)
 }
 
 // The run is told of any batch that was withdrawn.
@@ -244,7 +246,7 @@ pub fn Model.run(edit self, run: Run) -> Output {
   if @batch_days.last() is some(newest) and run.day < newest {
     fail Stop {
       message: "--date {date(run.day)} is before {date(newest)}, the date of batch "
-        + "000{@batch_days.size}. Give that date or a later one",
+        + "{batch_name(@batch_days.size)}. Give that date or a later one",
     }
   }
 
@@ -256,7 +258,7 @@ pub fn Model.run(edit self, run: Run) -> Output {
 
   @batch_days.push(run.day)
   @withdrawn = none
-  name = "000{@batch_days.size}"
+  name = batch_name(@batch_days.size)
   records = @sent[start..]
   debits = money(records.filter(sent => not sent.entry.is_debit).sum(sent => sent.cents))
   credits = money(records.filter(sent => sent.entry.is_debit).sum(sent => sent.cents))
