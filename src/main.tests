@@ -14,16 +14,26 @@ const originals_file = """
   2,2027-01-08,credit,021000021,0077,Bo Diaz,25.00
   """
 
-// Runs a test's commands on a machine that starts with these files.
-fn with_tool(scene: fn()) {
-  files: [(Str, [u8])] = [
-    ("originals", originals_file),
-    ("first", "id,trace,amount\nR1,1,60\nR2,2,\n"),
-    ("second", "id,trace,amount\nR3,1,60\nR4,1,40\n"),
-    ("calendar", "date,kind\n2027-01-18,holiday\n"),
-    ("sent/notes.txt", "This isn't a batch."),
-  ]
-  scenarios.run(main, autostart: false, files: files, scene)
+const calendar_file = "date,kind\n2027-01-18,holiday\n"
+
+// Runs a test's commands on a machine that starts with these files, and a folder with no batches.
+fn with_files(files: [(Str, [u8])], scene: fn()) {
+  notes: [(Str, [u8])] = [("sent/notes.txt", "This isn't a batch.")]
+  scenarios.run(main, autostart: false, files: files + notes, scene)
+}
+
+// On January 19, `first` reverses 60.00 of original 1, and is too late for original 2. Then only
+// the 40.00 of `second` fits.
+fn with_plain_files(scene: fn()) {
+  with_files(
+    [
+      ("originals", originals_file),
+      ("first", "id,trace,amount\nR1,1,60\nR2,2,\n"),
+      ("second", "id,trace,amount\nR3,1,60\nR4,1,40\n"),
+      ("calendar", calendar_file),
+    ],
+    scene,
+  )
 }
 
 fn command(requests: Str, date: Str = "2027-01-19") -> Text {
@@ -55,7 +65,7 @@ fn stop_message(arguments: Str) -> Text {
 }
 
 test "a run saves the batch and the report" with scenarios {
-  with_tool(() => {
+  with_plain_files(() => {
     expect run_command(command("first")) == CommandResult {
       stdout: "batch 0001: 1 reversed, 1 rejected, debits 0.00, credits 60.00\n",
     }
@@ -74,7 +84,7 @@ test "a run saves the batch and the report" with scenarios {
 }
 
 test "--window sets the number of business days" with scenarios {
-  with_tool(() => {
+  with_plain_files(() => {
     expect run_command(command("first") + " --window 6").stdout
       == "batch 0001: 2 reversed, 0 rejected, debits 25.00, credits 60.00\n"
     expect stop_message(command("first") + " --window=-1").contains("--window")
@@ -82,7 +92,7 @@ test "--window sets the number of business days" with scenarios {
 }
 
 test "earlier batches count, so a second run reverses nothing again" with scenarios {
-  with_tool(() => {
+  with_plain_files(() => {
     _ = run_command(command("first"))
     expect run_command(command("first")).stdout
       == "batch 0002: 0 reversed, 2 rejected, debits 0.00, credits 0.00\n"
@@ -92,7 +102,7 @@ test "earlier batches count, so a second run reverses nothing again" with scenar
 }
 
 test "an earlier date doesn't reopen a window that has closed" with scenarios {
-  with_tool(() => {
+  with_plain_files(() => {
     expect run_command(command("first", "2027-02-01")).stdout.starts_with("batch 0001: 0 reversed")
     expect stop_message(command("first", "2027-01-19")).contains("2027-02-01")
   })
@@ -100,7 +110,7 @@ test "an earlier date doesn't reopen a window that has closed" with scenarios {
 
 test "a batch with a mistyped date can be withdrawn, and its date then doesn't count"
     with scenarios {
-  with_tool(() => {
+  with_plain_files(() => {
     for date in ["2027-01-19", "2027-11-19"] { _ = run_command(command("first", date)) }
     remove_tree("sent/0002")
     expect stop_message(command("second", "2027-01-15") + " --withdrawn 2").contains("2027-01-19")
@@ -110,7 +120,7 @@ test "a batch with a mistyped date can be withdrawn, and its date then doesn't c
 }
 
 test "a request isn't carried out again when the report is used as the requests" with scenarios {
-  with_tool(() => {
+  with_plain_files(() => {
     write_file("partial", "id,trace,amount\n007,1,30\n")
     for _ in 0..2 { _ = run_command(command("partial")) }
     expect stop_message(command("sent/0002/rejected.csv"))
@@ -123,7 +133,7 @@ test "a no-break space doesn't make a new request, or hide an original's twin" w
     ("first", "id", 3, "id,trace,amount\nR1,1,30\nR1\u{a0},1,30\n"),
     ("originals", "trace", 4, "{originals_file}\n1\u{a0},2027-01-11,debit,1,2,Cy Okafor,100\n"),
   )
-  with_tool(() => {
+  with_plain_files(() => {
     write_file(path, text)
     expect stop_message(command("first"))
       == "{path}: {column}: has a space or a character that can't be seen, on line {line}"
@@ -131,7 +141,7 @@ test "a no-break space doesn't make a new request, or hide an original's twin" w
 }
 
 test "bad input writes nothing" with scenarios {
-  with_tool(() => {
+  with_plain_files(() => {
     write_file("bad", "id,trace,amount\nR1,1,5\nR2,1,five\n")
     expect stop_message(command("bad"))
       == "bad: amount: must be a number with at most 2 decimal places, on line 3"
@@ -143,7 +153,7 @@ test "bad input writes nothing" with scenarios {
 }
 
 test "requests that are cut off before an amount don't reverse the whole original" with scenarios {
-  with_tool(() => {
+  with_plain_files(() => {
     write_file("cut", "id,trace,amount\nR1,1,{each("", " ", "\t", "  \t ")}")
     expect stop_message(command("cut"))
       == "cut: it ends just before an amount, so it may have been cut short. "
@@ -161,7 +171,7 @@ test "wherever the requests are cut, no more is reversed than they asked for" wi
     "memo,id,trace, amount\t\n\"a,\"\"b\",R1,1,30\n",
   )
   size = each(0..=whole.size)
-  with_tool(() => {
+  with_plain_files(() => {
     write_file("cut", whole.bytes[..size])
     printed = run_command(command("cut"))
     if size == whole.size { expect printed.stdout.ends_with("credits 30.00\n") }
@@ -186,7 +196,7 @@ test "only a blank amount at the very end needs a line break" with scenarios {
     ("id,trace,amount,\nR1,1,30,", "30.00"),
     ("id,trace,amount\nR1,1,30", "30.00"),
   )
-  with_tool(() => {
+  with_plain_files(() => {
     write_file("requests", text)
     expect run_command(command("requests")) == CommandResult {
       stdout: "batch 0001: 1 reversed, 0 rejected, debits 0.00, credits {credits}\n",
@@ -195,7 +205,7 @@ test "only a blank amount at the very end needs a line break" with scenarios {
 }
 
 test "a calendar that contradicts itself is refused" with scenarios {
-  with_tool(() => {
+  with_plain_files(() => {
     write_file("calendar", "date,kind\n2027-01-18,business\n2027-01-18,holiday\n")
     expect stop_message(command("first"))
       == `calendar: "2027-01-18" is listed as a business day, but it's a holiday or at a weekend`
@@ -203,7 +213,7 @@ test "a calendar that contradicts itself is refused" with scenarios {
 }
 
 test "last year's calendar doesn't allow a batch on this year's holiday" with scenarios {
-  with_tool(() => {
+  with_plain_files(() => {
     write_file("calendar", "date,kind\n2026-11-26,holiday\n2026-12-25,holiday\n")
     expect stop_message(command("first", "2027-01-18"))
       == "calendar: no row is in 2027. "
@@ -215,7 +225,7 @@ test "a run goes on just if the calendar has a row, of either kind, in its year"
   dates = ["2026-12-31", "2027-01-01", "2027-12-31", "2028-01-03"].filter(_ => each(true, false))
   kind = each("holiday", "business")
   (date, year) = each(("2026-12-30", "2026"), ("2027-01-04", "2027"), ("2028-01-04", "2028"))
-  with_tool(() => {
+  with_plain_files(() => {
     rows = dates.map(listed => "{listed},{kind},added on {date}\n")
     write_file("calendar", "date,kind,note\n" + rows.join(""))
     if dates.any(listed => listed.starts_with(year)) {
@@ -227,7 +237,7 @@ test "a run goes on just if the calendar has a row, of either kind, in its year"
 }
 
 test "a batch whose total would overflow isn't saved" with scenarios {
-  with_tool(() => {
+  with_plain_files(() => {
     largest = "2027-01-19,debit,1,2,Ann,92233720368547758.07"
     write_file(
       "originals",
@@ -239,14 +249,14 @@ test "a batch whose total would overflow isn't saved" with scenarios {
 }
 
 test "a misspelled folder isn't taken for an empty history" with scenarios {
-  with_tool(() => {
+  with_plain_files(() => {
     expect stop_message("originals first calendar snet --date 2027-01-19")
       == "snet/: no such file or folder"
   })
 }
 
 test "an earlier batch that's altered, copied or missing stops the run" with scenarios {
-  with_tool(() => {
+  with_plain_files(() => {
     _ = run_command(command("first"))
     saved = read_file("sent/0001/batch.json") else panic("the first run saved it")
 
@@ -282,7 +292,7 @@ test "damage that leaves the control totals right still stops the run" with scen
     ("60.00", "10.00"),
     ("2027-01-19", "2027-01-20"),
   )
-  with_tool(() => {
+  with_plain_files(() => {
     _ = run_command(command("first"))
     write_file("sent/0001/batch.json", saved_text("sent/0001/batch.json").replace(good, bad))
     expect stop_message(command("second")) == wrong_checksum(1)
@@ -293,7 +303,7 @@ test "damage that leaves the control totals right still stops the run" with scen
 test "changing any one byte of a saved batch or its checksum stops the run" with scenarios {
   set_time_limit(120s)
   path = each("sent/0001/batch.json", "sent/0001/checksum.txt")
-  with_tool(() => {
+  with_plain_files(() => {
     _ = run_command(command("first"))
     saved = saved_text(path)
     for at in 0..saved.size {
@@ -315,7 +325,7 @@ test "a checksum or a subfolder that can't be read isn't taken to be absent" wit
     ("sent/archive", "sent"),
     ("sent/archive/notes.txt", "sent/archive"),
   )
-  with_tool(() => {
+  with_plain_files(() => {
     _ = run_command(command("first"))
     write_file("sent/archive/notes.txt", "")
     scenarios.main_host().edit_disk((edit disk) => disk.denied = [path])
@@ -324,7 +334,7 @@ test "a checksum or a subfolder that can't be read isn't taken to be absent" wit
 }
 
 test "a batch can't be replaced by another that's whole" with scenarios {
-  with_tool(() => {
+  with_plain_files(() => {
     for _ in 0..2 { _ = run_command(command("first")) }
     for file in ["batch.json", "checksum.txt"] {
       write_file("sent/0001/{file}", saved_text("sent/0002/{file}"))
@@ -335,7 +345,7 @@ test "a batch can't be replaced by another that's whole" with scenarios {
 }
 
 test "a checksum that's lost stops the run" with scenarios {
-  with_tool(() => {
+  with_plain_files(() => {
     for _ in 0..2 { _ = run_command(command("first")) }
     remove_file("sent/0002/checksum.txt")
     expect stop_message(command("second"))
@@ -345,7 +355,7 @@ test "a checksum that's lost stops the run" with scenarios {
 }
 
 test "a batch that's changed isn't trusted once its checksum is removed" with scenarios {
-  with_tool(() => {
+  with_plain_files(() => {
     _ = run_command(command("first"))
     remove_file("sent/0001/checksum.txt")
     saved = saved_text("sent/0001/batch.json")
@@ -356,7 +366,7 @@ test "a batch that's changed isn't trusted once its checksum is removed" with sc
 
 test "whichever batches have lost their checksums, the run stops at the first" with scenarios {
   lost = [1, 2, 3].filter(_ => each(true, false))
-  with_tool(() => {
+  with_plain_files(() => {
     for _ in 1..=3 { _ = run_command(command("first")) }
     for number in lost { remove_file("sent/{name_of(number)}/checksum.txt") }
     if lost.first() is some(number) {
@@ -383,7 +393,7 @@ fn rewrite_checksums(batch_count: Int) {
 
 test "if an earlier release left the dates out of order, only the newest batch's counts"
     with scenarios {
-  with_tool(() => {
+  with_plain_files(() => {
     for _ in 0..2 { _ = run_command(command("first")) }
     saved = saved_text("sent/0001/batch.json")
     write_file("sent/0001/batch.json", saved.replace("2027-01-19", "2027-01-22"))
@@ -395,7 +405,7 @@ test "if an earlier release left the dates out of order, only the newest batch's
 
 test "an earlier release's batch still counts if it has an id that's now refused" with scenarios {
   id = each("'007", "R1\u{a0}")
-  with_tool(() => {
+  with_plain_files(() => {
     _ = run_command(command("first"))
     write_file("sent/0001/batch.json", saved_text("sent/0001/batch.json").replace("R1", id))
     rewrite_checksums(1)
@@ -406,7 +416,7 @@ test "an earlier release's batch still counts if it has an id that's now refused
 
 test "an earlier release's batch still counts if it has a line break in a name" with scenarios {
   name = each(`Ann\nLee`, `Ann\rLee`)
-  with_tool(() => {
+  with_plain_files(() => {
     _ = run_command(command("first"))
     write_file("sent/0001/batch.json", saved_text("sent/0001/batch.json").replace("Ann Lee", name))
     rewrite_checksums(1)
@@ -416,7 +426,7 @@ test "an earlier release's batch still counts if it has a line break in a name" 
 }
 
 test "a gap in the batch numbers stops the run" with scenarios {
-  with_tool(() => {
+  with_plain_files(() => {
     write_file("sent/0002/batch.json", "")
     expect stop_message(command("first"))
       == "sent/0002: this is named like a batch, but there's no batch 0001. "
@@ -425,7 +435,7 @@ test "a gap in the batch numbers stops the run" with scenarios {
 }
 
 test "a subfolder called 2026 stops the run, which names it" with scenarios {
-  with_tool(() => {
+  with_plain_files(() => {
     _ = run_command(command("first"))
     write_file("sent/2026/notes.txt", "")
     expect stop_message(command("second")).starts_with("sent/2026: ")
@@ -437,7 +447,7 @@ test "any numbered name that's out of sequence is named, with the batch that isn
   batch_count = each(0..3)
   name = each("0000", "1", "00001", "0004", "2026", "20270119")
   inside = each("", "/notes.txt", "/batch.json", "/0001/batch.json")
-  with_tool(() => {
+  with_plain_files(() => {
     for _ in 0..batch_count { _ = run_command(command("first")) }
     write_file("sent/{name}{inside}", "")
     message = stop_message(command("second"))
@@ -464,7 +474,7 @@ test "renaming or moving the newest batch stops the run until it's put back" wit
     ("sent/done-0001", "sent/done-0001/batch.json"),
     ("sent/archive/0001", "sent/archive/0001"),
   )
-  with_tool(() => {
+  with_plain_files(() => {
     write_file("sent/archive/notes.txt", "Nor is this.")
     _ = run_command(command("first"))
 
@@ -478,7 +488,7 @@ test "renaming or moving the newest batch stops the run until it's put back" wit
 }
 
 test "zipping the newest batch into a subfolder stops the run" with scenarios {
-  with_tool(() => {
+  with_plain_files(() => {
     _ = run_command(command("first"))
     rename("sent/0001", "zipped")
     write_file("sent/archive/0001.zip", "PK")
@@ -500,7 +510,7 @@ fn chmod(path: Path, mode: Int) {
 }
 
 test "moving the newest batch into a subfolder that's a link stops the run" with scenarios {
-  with_tool(() => {
+  with_plain_files(() => {
     _ = run_command(command("first"))
     write_file("other-disk/notes.txt", "")
     link("sent/archive", "../other-disk")
@@ -512,7 +522,7 @@ test "moving the newest batch into a subfolder that's a link stops the run" with
 
 test "a link that stays in the folder is ignored, even if it leads to nothing" with scenarios {
   target: Path = each("0001", "0009")
-  with_tool(() => {
+  with_plain_files(() => {
     _ = run_command(command("first"))
     link("sent/latest", target)
     expect run_command(command("first")).stdout.starts_with("batch 0002: 0 reversed")
@@ -523,7 +533,7 @@ test "a batch that's put away under its number, anywhere and in any form, is nev
     with scenarios {
   place = each("sent", "sent/archive", "sent/2027/january", "sent/0001/later", "sent/linked")
   remains = each("0002-sent/batch.json", "0002.zip", "0002 sent.tar.gz", "0002.d/batch.json.gz")
-  with_tool(() => {
+  with_plain_files(() => {
     for requests in ["first", "second"] { _ = run_command(command(requests)) }
     rename("sent/0002", "packed")
     write_file("{place}/{remains}", "")
@@ -538,7 +548,7 @@ test "a batch that's put away under its number, anywhere and in any form, is nev
 }
 
 test "a batch that's moved out of the folder isn't sent again" with scenarios {
-  with_tool(() => {
+  with_plain_files(() => {
     _ = run_command(command("first"))
     rename("sent/0001", "elsewhere")
     expect stop_message(command("first"))
@@ -553,7 +563,7 @@ test "a batch that's moved out of the folder isn't sent again" with scenarios {
 test "the newest batch is withdrawn by taking it out of the folder, and saying so once"
     with scenarios {
   arguments = command("first") + " --withdrawn {each("1", "0001")}"
-  with_tool(() => {
+  with_plain_files(() => {
     first_run = run_command(command("first"))
     rename("sent/0001", "withdrawn")
     expect run_command(arguments) == first_run
@@ -570,7 +580,7 @@ fn not_last_saved(number: Int) -> Text {
 }
 
 test "a withdrawn batch that's put back doesn't pass for its replacement" with scenarios {
-  with_tool(() => {
+  with_plain_files(() => {
     write_file("part", "id,trace,amount\nR0,1,30\n")
     write_file("whole", "id,trace,amount\nR1,1,\n")
     write_file("rest", "id,trace,amount\nR6,1,70\n")
@@ -609,7 +619,7 @@ fn put_batch(number: Int, files: [(Text, Text)]) {
 test "however batches are withdrawn and put back, a run only follows the one last saved" (
   steps: [Handling; 6],
 ) with scenarios {
-  with_tool(() => {
+  with_plain_files(() => {
     _ = run_command(command("first"))
     var newest = 1, versions: List<List<(Text, Text)>> = [batch_files(1)]
     for step in steps {
@@ -640,7 +650,7 @@ test "however batches are withdrawn and put back, a run only follows the one las
 
 test "a latest.txt that holds no batch number stops the run" with scenarios {
   text = each("", "\n", "one\n", "-1\n", "0000\n", "0001\n0002\n", "99999999999999999999\n")
-  with_tool(() => {
+  with_plain_files(() => {
     _ = run_command(command("first"))
     write_file("sent/latest.txt", text)
     expect stop_message(command("second"))
@@ -656,7 +666,7 @@ type Unreadable = not_text | folder | broken_link | link_out
 
 test "a latest.txt that can't be read isn't taken to be absent" with scenarios {
   kind = each(Unreadable.all)
-  with_tool(() => {
+  with_plain_files(() => {
     write_file("outside", "0001\n")
     match kind {
       :not_text => write_file("sent/latest.txt", [0xff])
@@ -672,7 +682,7 @@ test "a latest.txt that can't be read isn't taken to be absent" with scenarios {
 }
 
 test "if latest.txt can't be written, the run exits 3 and its batch still counts" with scenarios {
-  with_tool(() => {
+  with_plain_files(() => {
     _ = run_command(command("first"))
     chmod("sent/latest.txt", 0o444)
     expect run_command(command("second")) == CommandResult {
@@ -691,7 +701,7 @@ test "if latest.txt can't be written, the run exits 3 and its batch still counts
 }
 
 test "if a withdrawal can't write latest.txt, the run says how to go on" with scenarios {
-  with_tool(() => {
+  with_plain_files(() => {
     _ = run_command(command("first"))
     remove_tree("sent/0001")
     chmod("sent/latest.txt", 0o444)
@@ -701,7 +711,7 @@ test "if a withdrawal can't write latest.txt, the run says how to go on" with sc
 }
 
 test "the batch that latest.txt names is checked even if latest.txt is behind" with scenarios {
-  with_tool(() => {
+  with_plain_files(() => {
     for _ in 0..2 { _ = run_command(command("first")) }
     write_file("sent/latest.txt", "0001 " + saved_text("sent/0002/checksum.txt"))
     expect stop_message(command("second")) == not_last_saved(1)
@@ -718,7 +728,7 @@ test "while latest.txt names a missing batch, only a run that's told of its with
   kept = [1, 2, 3].filter(_ => each(true, false))
   latest = each(0..=4)
   withdrawn = each(0..=4)
-  with_tool(() => {
+  with_plain_files(() => {
     for _ in 1..=3 { expect run_command(command("first")).exit_code == 0 }
     for number in 1..=3 {
       if not kept.has(number) { rename("sent/{name_of(number)}", "gone-{number}") }
@@ -747,11 +757,11 @@ test "while latest.txt names a missing batch, only a run that's told of its with
 // Both files ask for 60.00 of the same 100.00.
 test "two runs at once act as if one ran after the other" with scenarios {
   other = command(each("first", "second"))
-  with_tool(() => check_concurrent(command("first"), other))
+  with_plain_files(() => check_concurrent(command("first"), other))
 }
 
 test "two runs at once don't both take a withdrawn batch's place" with scenarios {
-  with_tool(() => {
+  with_plain_files(() => {
     _ = run_command(command("first"))
     rename("sent/0001", "withdrawn")
     check_concurrent(command("first") + " --withdrawn 1", command("second") + " --withdrawn 1")
@@ -760,18 +770,18 @@ test "two runs at once don't both take a withdrawn batch's place" with scenarios
 
 // A fault may leave latest.txt behind, so it has a test of its own below.
 test "whatever fails, a batch and its report are saved whole or not at all" with scenarios {
-  with_tool(() => check_all_or_nothing(command("first"), ignored_files: ["sent/latest.txt"]))
+  with_plain_files(() => check_all_or_nothing(command("first"), ignored_files: ["sent/latest.txt"]))
 }
 
 test "whatever fails, a later batch counts the earlier one and leaves it whole" with scenarios {
-  with_tool(() => {
+  with_plain_files(() => {
     _ = run_command(command("first"))
     check_all_or_nothing(command("second"), ignored_files: ["sent/latest.txt"])
   })
 }
 
 test "whatever fails, a withdrawn batch stays missing until it's replaced whole" with scenarios {
-  with_tool(() => {
+  with_plain_files(() => {
     _ = run_command(command("first"))
     remove_tree("sent/0001")
     check_all_or_nothing(command("second") + " --withdrawn 1", ignored_files: ["sent/latest.txt"])
@@ -782,7 +792,7 @@ test "whatever fails in a withdrawal, latest.txt is whole, and the next run goes
     with scenarios {
   set_time_limit(120s)
   arguments = command("second") + " --withdrawn 1"
-  with_tool(() => {
+  with_plain_files(() => {
     _ = run_command(command("first"))
     remove_tree("sent/0001")
     earlier = saved_text("sent/latest.txt")
@@ -811,7 +821,7 @@ test "whatever fails, latest.txt is whole, and only moves on to a batch that was
     with scenarios {
   set_time_limit(120s)
   number = each(1, 2)
-  with_tool(() => {
+  with_plain_files(() => {
     if number == 2 { _ = run_command(command("first")) }
     earlier = read_file("sent/latest.txt")
     printed = simulate(() => run_command(command("second")))
@@ -832,7 +842,7 @@ test "whatever fails, latest.txt is whole, and only moves on to a batch that was
 }
 
 test "the batch of a save that was killed is neither counted nor a stray" with scenarios {
-  with_tool(() => {
+  with_plain_files(() => {
     first_run = run_command(command("first"))
     rename("sent/0001", "sent/.partial-tree-of-0001")
     remove_file("sent/latest.txt")
@@ -841,7 +851,7 @@ test "the batch of a save that was killed is neither counted nor a stray" with s
 }
 
 test "a full disk is reported, and the next run makes the batch" with scenarios {
-  with_tool(() => {
+  with_plain_files(() => {
     scenarios.main_host().edit_disk((edit disk) => disk.free_bytes = 0)
     expect run_command(command("first")).exit_code == 3
     scenarios.main_host().edit_disk((edit disk) => disk.free_bytes = 1_000_000)
@@ -850,7 +860,7 @@ test "a full disk is reported, and the next run makes the batch" with scenarios 
 }
 
 test "a lost batch is withdrawn, and the next one waits for sound inputs" with scenarios {
-  with_tool(() => {
+  with_files([("calendar", calendar_file)], () => {
     write_file(
       "originals",
       """
@@ -886,18 +896,21 @@ const bank_csv = """
   011000015,First Example Bank,Acme Payroll,1123456789
   """
 
-// As `with_tool`, with originals that a bank file can carry. Both requests ask for 60.00 of 100.00.
-fn with_ach_tool(scene: fn()) {
-  with_tool(() => {
-    write_file("bank", bank_csv)
-    write_file(
-      "originals",
-      "{ach_header}\n011000010000001,2027-01-19,debit,011000015,0042,Ann Lee,100.00,checking,PPD\n",
-    )
-    write_file("first", "id,trace,amount\nR1,011000010000001,60\n")
-    write_file("second", "id,trace,amount\nR2,011000010000001,60\nR3,011000010000001,40\n")
-    scene()
-  })
+// One original of 100.00 that a bank file can carry. `first` asks for 60.00 of it, and `second` for
+// 60.00 and then 40.00.
+fn with_ach_files(is_zero_lost: Bool = false, scene: fn()) {
+  trace = if is_zero_lost { "11000010000001" } else { "011000010000001" }
+  originals = "{ach_header}\n{trace},2027-01-19,debit,011000015,0042,Ann Lee,100.00,checking,PPD\n"
+  with_files(
+    [
+      ("originals", originals),
+      ("first", "id,trace,amount\nR1,011000010000001,60\n"),
+      ("second", "id,trace,amount\nR2,011000010000001,60\nR3,011000010000001,40\n"),
+      ("calendar", calendar_file),
+      ("bank", bank_csv),
+    ],
+    scene,
+  )
 }
 
 fn ach_command(requests: Str, date: Str = "2027-01-19") -> Text {
@@ -905,7 +918,7 @@ fn ach_command(requests: Str, date: Str = "2027-01-19") -> Text {
 }
 
 test "--ach adds a bank file and a line of output, and changes nothing else" with scenarios {
-  with_ach_tool(() => {
+  with_ach_files(() => {
     by_hand = run_command(command("first"))
     contents = folder_contents()
     expect not contents.any(((name, _)) => name.ends_with(".ach"))
@@ -922,7 +935,7 @@ test "--ach adds a bank file and a line of output, and changes nothing else" wit
 }
 
 test "a later run doesn't need an earlier bank file" with scenarios {
-  with_ach_tool(() => {
+  with_ach_files(() => {
     _ = run_command(ach_command("first"))
     if each(true, false) {
       remove_file("sent/0001/batch.ach")
@@ -936,7 +949,7 @@ test "a later run doesn't need an earlier bank file" with scenarios {
 }
 
 test "a bank or originals that --ach can't use stop the run, which names the file" with scenarios {
-  with_ach_tool(() => {
+  with_ach_files(() => {
     expect stop_message(command("first") + " --ach absent") == "absent: no such file or folder"
 
     write_file("originals", originals_file)
@@ -950,7 +963,7 @@ test "a bank or originals that --ach can't use stop the run, which names the fil
 
 test "a date's 37th batch can't have a bank file, and the next day starts again at A"
     with scenarios {
-  with_ach_tool(() => {
+  with_ach_files(() => {
     write_file("nothing", "id,trace,amount\n")
     for _ in 1..=35 { _ = run_command(command("nothing")) }
     expect run_command(ach_command("first")).stdout.contains("bank file 9: ")
@@ -964,7 +977,7 @@ test "a date's 37th batch can't have a bank file, and the next day starts again 
 
 test "if an earlier release left the dates out of order, each batch of the date counts"
     with scenarios {
-  with_ach_tool(() => {
+  with_ach_files(() => {
     for _ in 0..3 { _ = run_command(command("first")) }
     saved = saved_text("sent/0002/batch.json")
     write_file("sent/0002/batch.json", saved.replace("2027-01-19", "2027-01-15"))
@@ -974,7 +987,7 @@ test "if an earlier release left the dates out of order, each batch of the date 
 }
 
 test "a batch whose total doesn't fit a bank file isn't saved" with scenarios {
-  with_ach_tool(() => {
+  with_ach_files(() => {
     traces = List.filled_by(101, number => number.zero_pad(15))
     rows = traces.map(trace => "\n{trace},2027-01-19,credit,011000015,1,Al,99999999.99,savings,CCD")
     write_file("originals", ach_header + rows.join(""))
@@ -985,13 +998,13 @@ test "a batch whose total doesn't fit a bank file isn't saved" with scenarios {
 }
 
 test "whatever fails, no record is saved without its bank file" with scenarios {
-  with_ach_tool(() => check_all_or_nothing(ach_command("first"), ignored_files: [
+  with_ach_files(() => check_all_or_nothing(ach_command("first"), ignored_files: [
     "sent/latest.txt",
   ]))
 }
 
 test "two runs at once don't share a modifier or a sequence" with scenarios {
-  with_ach_tool(() => {
+  with_ach_files(() => {
     write_file("second", "id,trace,amount\nR2,011000010000001,40\n")
     check_concurrent(ach_command("first"), ach_command("second"))
   })
@@ -1003,7 +1016,7 @@ fn ach_text(lines: [Text], fillers: Int) -> Text {
 
 test "a day's batches, with and without --ach, give the files that the bank expects"
     with scenarios {
-  with_ach_tool(() => {
+  with_files([("bank", bank_csv)], () => {
     write_file(
       "originals",
       """
@@ -1152,7 +1165,7 @@ test "only an original's lost zero causes the warning, once, even if no request 
   lost: [Str] = ["11000010000004", " 11000010000005\t"].filter(_ => each(true, false))
   traces = lost + ["01000010000002", "1000010000003"]
   request = each("", "R1,011000010000001,\n", "R1,11000010000001,\n")
-  with_ach_tool(() => {
+  with_ach_files(() => {
     var text = saved_text("originals")
     for trace in traces {
       text.add("{trace},2027-01-19,debit,011000015,77,Bo Diaz,5,checking,PPD\n")
@@ -1167,7 +1180,7 @@ test "only an original's lost zero causes the warning, once, even if no request 
 }
 
 test "a run that stops or can't save doesn't warn about accounts" with scenarios {
-  with_lost_zero(() => {
+  with_ach_files(is_zero_lost: true, () => {
     expect stop_message(command("absent")) == "absent: no such file or folder"
 
     scenarios.main_host().edit_disk((edit disk) => disk.free_bytes = 0)
@@ -1179,7 +1192,7 @@ test "a run that stops or can't save doesn't warn about accounts" with scenarios
 
 test "a batch that's saved gets the warning about accounts, even if latest.txt can't be written"
     with scenarios {
-  with_ach_tool(() => {
+  with_ach_files(() => {
     _ = run_command(command("first"))
     rename("sent/latest.txt", "sent/number.txt")
     link("sent/latest.txt", "number.txt")
@@ -1195,19 +1208,12 @@ test "a batch that's saved gets the warning about accounts, even if latest.txt c
   })
 }
 
-fn with_lost_zero(scene: fn()) {
-  with_ach_tool(() => {
-    write_file("originals", saved_text("originals").replace("011000010000001", "11000010000001"))
-    scene()
-  })
-}
-
 test "whichever call to the disk fails, a run warns about accounts just if it leaves a batch"
     with scenarios {
   set_time_limit(120s)
   last_call = 150
   call = each(0..=last_call)
-  with_lost_zero(() => {
+  with_ach_files(is_zero_lost: true, () => {
     scenarios.main_host().edit_disk((edit disk) => disk.failing_calls = [call])
     printed = run_command(ach_command("first"))
     scenarios.main_host().edit_disk((edit disk) => {
@@ -1223,7 +1229,7 @@ test "whichever call to the disk fails, a run warns about accounts just if it le
 // A run that's killed, or loses power, can't say anything.
 test "however many disk errors there are, no batch is left without the warning" with scenarios {
   set_time_limit(120s)
-  with_lost_zero(() => {
+  with_ach_files(is_zero_lost: true, () => {
     printed = simulate(only: [:error], () => run_command(ach_command("first")))
     warnings = printed.stderr.count(account_warning("originals"))
     if read_file("sent/0001/batch.json") is not none { expect warnings == 1 }
@@ -1234,13 +1240,13 @@ test "however many disk errors there are, no batch is left without the warning" 
 test "a run that can't find out whether its failed save left a batch gives the warning"
     with scenarios {
   faults = "error(Disk.write_at, 1, failed(other)), error(Fs.stat_path, 2, failed(other))"
-  with_lost_zero(() => {
+  with_ach_files(is_zero_lost: true, () => {
     printed = simulate(replay: faults, () => run_command(ach_command("first")))
     expect printed.exit_code == 3 and printed.stderr.starts_with(account_warning("originals"))
   })
 }
 
-// Writes the files of `with_ach_tool` again, with or without the trace number's zero in each.
+// Writes the files of `with_ach_files` again, with or without the trace number's zero in each.
 fn lose_zero_in_any_files() {
   for path in ["originals", "second"] {
     if each(true, false) {
@@ -1251,7 +1257,7 @@ fn lose_zero_in_any_files() {
 
 test "a lost zero, in either file or both, changes nothing that's saved" with scenarios {
   arguments = each(command("second"), ach_command("second"))
-  with_ach_tool(() => {
+  with_ach_files(() => {
     _ = run_command(command("first"))
     printed = run_command(arguments)
     expect printed.stdout.starts_with("batch 0002: 1 reversed, 1 rejected")
@@ -1270,7 +1276,7 @@ test "money that an earlier release reversed without the zero isn't reversed aga
     + `"routing":"011000015","account":"0042","name":"Ann Lee","amount":60.00}],`
     + `"totals":{"records":1,"debits":0.00,"credits":60.00}}`
     + "\n"
-  with_ach_tool(() => {
+  with_ach_files(() => {
     write_file("sent/0001/batch.json", earlier)
     write_file(
       "sent/0001/checksum.txt",
@@ -1291,7 +1297,7 @@ fn rejections_in(number: Int) -> List<Text> {
 
 test "a day's batches, from files that a spreadsheet has saved, get back just the lost zeros"
     with scenarios {
-  with_ach_tool(() => {
+  with_files([("bank", bank_csv)], () => {
     write_file(
       "originals",
       """
@@ -1424,23 +1430,27 @@ test "a day's batches, from files that a spreadsheet has saved, get back just th
   })
 }
 
-// As `with_ach_tool`, with the files of January 7. Only the first two originals have sound
-// accounts.
-fn with_january_7(scene: fn()) {
-  with_ach_tool(() => {
-    write_file(
-      "originals",
-      ach_header
-        + "\n011000010000001,2027-01-05,debit,011000015,0042,\"Lee, Ann\",100.00,checking,PPD"
-        + "\n011000010000002,2027-01-05,credit,021000021,Ab-12 9,\"Bo \"\"B\"\" Diaz\",250.00,savings,CCD"
-        + "\n011000010000003,2027-01-05,debit,011000015,1.23457E+11,Cy Okafor,40.00,checking,PPD"
-        + "\n011000010000004,2027-01-05,debit,011000015,'0042,Di Novak,15.00,checking,PPD"
-        + "\n011000010000005,2027-01-05,debit,011000015,N/A,Ed Sato,8.00,checking,PPD\n",
-    )
-    write_file("calendar", "date,kind,\n2027-01-01,holiday,New Year\n")
-    write_file("whole", "id,trace,amount\nR1,011000010000001,\n")
-    scene()
-  })
+// Files for a run on January 7, with cells that a spreadsheet has quoted or mangled. Only the first
+// two originals have sound accounts.
+fn with_spreadsheet_files(scene: fn()) {
+  originals = """
+    {ach_header}
+    011000010000001,2027-01-05,debit,011000015,0042,"Lee, Ann",100.00,checking,PPD
+    011000010000002,2027-01-05,credit,021000021,Ab-12 9,"Bo ""B"" Diaz",250.00,savings,CCD
+    011000010000003,2027-01-05,debit,011000015,1.23457E+11,Cy Okafor,40.00,checking,PPD
+    011000010000004,2027-01-05,debit,011000015,'0042,Di Novak,15.00,checking,PPD
+    011000010000005,2027-01-05,debit,011000015,N/A,Ed Sato,8.00,checking,PPD
+
+    """
+  with_files(
+    [
+      ("originals", originals),
+      ("whole", "id,trace,amount\nR1,011000010000001,\n"),
+      ("calendar", "date,kind,\n2027-01-01,holiday,New Year\n"),
+      ("bank", bank_csv),
+    ],
+    scene,
+  )
 }
 
 test "ditto marks don't merge two originals, or hide a request or a holiday" with scenarios {
@@ -1461,7 +1471,7 @@ test "ditto marks don't merge two originals, or hide a request or a holiday" wit
       "date,kind,note\n2027-01-01,holiday,Closed\n2027-01-06,holiday,\"\n2027-01-07,holiday,\"\n",
     ),
   )
-  with_january_7(() => {
+  with_spreadsheet_files(() => {
     write_file(path, text)
     expect stop_message(command("whole", "2027-01-07") + each("", " --ach bank"))
       == "{path}: a cell has a line break in it, in the row that starts on line 3. "
@@ -1474,7 +1484,7 @@ test "an amount that's one cell off doesn't reverse the whole original" with sce
     ("id,trace,amount,\nR1,011000010000002,50.00,\nR2,011000010000001,,30.00\n", 3),
     ("id,trace,amount,Amount\nR1,011000010000001,,30.00\n", 2),
   )
-  with_january_7(() => {
+  with_spreadsheet_files(() => {
     write_file("one-off", text)
     expect stop_message(command("one-off", "2027-01-07"))
       == "one-off: column 4 has to be blank, on line {line}, since it has no name or is "
@@ -1484,7 +1494,7 @@ test "an amount that's one cell off doesn't reverse the whole original" with sce
 
 test "an account that a spreadsheet has mangled is rejected with --ach, and taken without it"
     with scenarios {
-  with_january_7(() => {
+  with_spreadsheet_files(() => {
     write_file("sent/latest.txt", "0001\n")
     write_file(
       "replacement",
@@ -1537,9 +1547,7 @@ test "an account that a spreadsheet has mangled is rejected with --ach, and take
 
 // Each step is a run, and whether staff first withdraw the newest batch.
 fn compare_with_model(entries: [Entry], steps: [(Run, Bool)]) {
-  with_tool(() => {
-    write_file("originals", model.originals_csv(entries))
-    write_file("bank", model.bank_csv)
+  with_files([("originals", model.originals_csv(entries)), ("bank", model.bank_csv)], () => {
     var expected = Model.new(entries)
     for (run, withdraws) in steps {
       if withdraws and expected.withdraw() is some(name) { remove_tree("sent/{name}") }
