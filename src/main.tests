@@ -599,6 +599,36 @@ test "a withdrawn batch that's put back doesn't pass for its replacement" with s
   })
 }
 
+test "a withdrawn batch doesn't pass for a replacement that has a bank file" with scenarios {
+  with_spreadsheet_files(() => {
+    write_file("sent/latest.txt", "0001\n")
+    write_file("later", "id,trace,amount\nR6,011000010000001,70.00\n")
+    expect run_command(ach_command("whole", "2027-01-07") + " --withdrawn 1") == CommandResult {
+      stdout: "batch 0001: 1 reversed, 0 rejected, debits 0.00, credits 100.00\n"
+        + "bank file A: sequence 0000001 to 0000001, hash 0001100001\n",
+    }
+
+    replacement = batch_files(1)
+    write_file(
+      "sent/0001/batch.json",
+      `{"date":"2027-01-07","records":[`
+        + `{"request":"R0","trace":"011000010000001","original_date":"2027-01-05","direction":"credit",`
+        + `"routing":"011000015","account":"0042","name":"Lee, Ann","amount":30.00}],`
+        + `"totals":{"records":1,"debits":0.00,"credits":30.00}}`
+        + "\n",
+    )
+    write_file(
+      "sent/0001/checksum.txt",
+      "6a1fb8d58e501d6f4b6acb4d7f1b1cafed8d09f7f82eef37c764b964a6674c3d\n",
+    )
+    expect stop_message(command("later", "2027-01-07")) == not_last_saved(1)
+
+    put_batch(1, replacement)
+    expect run_command(command("later", "2027-01-07")).exit_code == 0
+    expect rejections_in(2) == ["R6 011000010000001 fully_reversed"]
+  })
+}
+
 type Asked = Int where 1 <= it <= 3
 type Version = Int where 0 <= it <= 5
 
@@ -1495,9 +1525,8 @@ test "an amount that's one cell off doesn't reverse the whole original" with sce
 test "an account that a spreadsheet has mangled is rejected with --ach, and taken without it"
     with scenarios {
   with_spreadsheet_files(() => {
-    write_file("sent/latest.txt", "0001\n")
     write_file(
-      "replacement",
+      "requests",
       """
         id,trace,amount,note,,
         R1,011000010000001,,"Paid twice, in error",,
@@ -1510,32 +1539,14 @@ test "an account that a spreadsheet has mangled is rejected with --ach, and take
     )
     write_file("later", "id,trace,amount\nR6,011000010000001,70.00\nR3,011000010000003,\n")
 
-    expect run_command(ach_command("replacement", "2027-01-07") + " --withdrawn 1")
-      == CommandResult {
-        stdout: "batch 0001: 2 reversed, 3 rejected, debits 50.00, credits 100.00\n"
-          + "bank file A: sequence 0000001 to 0000002, hash 0003200003\n",
-      }
+    expect run_command(ach_command("requests", "2027-01-07")) == CommandResult {
+      stdout: "batch 0001: 2 reversed, 3 rejected, debits 50.00, credits 100.00\n"
+        + "bank file A: sequence 0000001 to 0000002, hash 0003200003\n",
+    }
 
     expect rejections_in(1) == [3, 4, 5].map(at => "R{at} 01100001000{name_of(at)} bad_account")
     expect saved_text("sent/0001/rejected.csv")
       .contains("ASCII letters, digits, hyphens and spaces")
-
-    // The withdrawn batch comes back for a while.
-    replacement = batch_files(1)
-    write_file(
-      "sent/0001/batch.json",
-      `{"date":"2027-01-07","records":[`
-        + `{"request":"R0","trace":"011000010000001","original_date":"2027-01-05","direction":"credit",`
-        + `"routing":"011000015","account":"0042","name":"Lee, Ann","amount":30.00}],`
-        + `"totals":{"records":1,"debits":0.00,"credits":30.00}}`
-        + "\n",
-    )
-    write_file(
-      "sent/0001/checksum.txt",
-      "6a1fb8d58e501d6f4b6acb4d7f1b1cafed8d09f7f82eef37c764b964a6674c3d\n",
-    )
-    expect stop_message(command("later", "2027-01-07")) == not_last_saved(1)
-    put_batch(1, replacement)
 
     expect run_command(command("later", "2027-01-07")) == CommandResult {
       stdout: "batch 0002: 1 reversed, 1 rejected, debits 0.00, credits 40.00\n",
