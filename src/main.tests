@@ -1,67 +1,24 @@
-// These tests run the real main on a simulated machine.
+// These tests run the real main on a simulated machine. Those here cover a run as a whole, and
+// src/end_to_end/ has a file for each other subject.
 import csv
-import file_details
-import io
 import server/scenarios {
-  CommandResult, check_all_or_nothing, check_concurrent, read_file, read_file_bytes, remove_file,
-  run_command, write_file,
+  CommandResult, check_all_or_nothing, check_concurrent, read_file, remove_file, run_command,
+  write_file,
+}
+import ./end_to_end/helpers {
+  account_warning, ach_text, chmod, folder_contents, latest_for, link, name_of, not_last_saved,
+  rejections_in, remove_tree, rename, rewrite_checksums, saved_text, stop_message,
+}
+import ./end_to_end/setups {
+  ach_command, ach_header, bank_csv, calendar_file, command, originals_file, with_ach_files,
+  with_plain_files, with_spreadsheet_files,
 }
 import ./model { Entry, Model, Run }
 
-const originals_file = """
-  trace,date,direction,routing,account,name,amount
-  1,2027-01-11,debit,011000015,0042,Ann Lee,100.00
-  2,2027-01-08,credit,021000021,0077,Bo Diaz,25.00
-  """
-
-const calendar_file = "date,kind\n2027-01-18,holiday\n"
-
 // Runs a test's commands on a machine that starts with these files, and a folder with no batches.
-fn with_files(files: [(Str, [u8])], scene: fn()) {
+pub fn with_files(files: [(Str, [u8])], scene: fn()) {
   notes: [(Str, [u8])] = [("sent/notes.txt", "This isn't a batch.")]
   scenarios.run(main, autostart: false, files: files + notes, scene)
-}
-
-// On January 19, `first` reverses 60.00 of original 1, and is too late for original 2. Then only
-// the 40.00 of `second` fits.
-fn with_plain_files(scene: fn()) {
-  with_files(
-    [
-      ("originals", originals_file),
-      ("first", "id,trace,amount\nR1,1,60\nR2,2,\n"),
-      ("second", "id,trace,amount\nR3,1,60\nR4,1,40\n"),
-      ("calendar", calendar_file),
-    ],
-    scene,
-  )
-}
-
-fn command(requests: Str, date: Str = "2027-01-19") -> Text {
-  "originals {requests} calendar sent --date {date}"
-}
-
-// A batch's name. The tests don't take it from the code that they check.
-fn name_of(number: Int) -> Text { number.zero_pad(4) }
-
-// Returns every name in the batch folder, with its bytes if it's a file. That includes any that a
-// test has denied to the program.
-fn folder_contents() -> List<(Text, List<u8>?)> {
-  denied = scenarios.main_host().edit_disk((edit disk) => replace(edit disk.denied, []))
-  entries = io.walk("sent", enter: _ => true) catch e { panic("{e}") }
-  contents = entries.map(entry => (entry.name, read_file_bytes("sent/{entry.name}")))
-  scenarios.main_host().edit_disk((edit disk) => disk.denied = denied)
-  contents
-}
-
-// Expects the run to stop, with nothing saved or changed. Returns its message, without the
-// program's name or the line break.
-fn stop_message(arguments: Str) -> Text {
-  contents = folder_contents()
-  printed = run_command(arguments)
-  expect printed.stdout == "" and printed.exit_code == 2
-  expect folder_contents() == contents
-  expect printed.stderr.starts_with("reversals: ") and printed.stderr.ends_with("\n")
-  printed.stderr.trim_prefix("reversals: ").trim_suffix("\n")
 }
 
 test "a run saves the batch and the report" with scenarios {
@@ -376,13 +333,6 @@ test "an earlier batch that's altered, copied or missing stops the run" with sce
   })
 }
 
-fn saved_text(path: Str) -> Text { read_file(path) else panic("a run saved it") }
-
-// What latest.txt holds once a run has saved this batch.
-fn latest_for(number: Int) -> Text {
-  "{name_of(number)} " + saved_text("sent/{name_of(number)}/checksum.txt")
-}
-
 fn wrong_checksum(number: Int) -> Text {
   "sent/{name_of(number)}/checksum.txt: the checksum doesn't match, so it or a batch has changed since it was saved"
 }
@@ -480,19 +430,6 @@ test "whichever batches have lost their checksums, the run stops at the first" w
   })
 }
 
-// Saves new checksums, as if an earlier release had saved the batches as they now are.
-fn rewrite_checksums(batch_count: Int) {
-  var chain = Chain.new()
-  for number in 1..=batch_count {
-    text = saved_text("sent/{name_of(number)}/batch.json")
-    checksum = chain.next_checksum(text)
-    write_file("sent/{name_of(number)}/checksum.txt", checksum)
-    chain.add(text, checksum)
-  }
-
-  write_file("sent/latest.txt", "{name_of(batch_count)}\n")
-}
-
 test "if an earlier release left the dates out of order, only the newest batch's counts"
     with scenarios {
   with_plain_files(() => {
@@ -558,10 +495,6 @@ test "any numbered name that's out of sequence is named, with the batch that isn
   })
 }
 
-fn rename(from: Path, to: Path) {
-  io.rename(from, to) catch e { panic("{e}") }
-}
-
 // The command once the newest batch has left its place. It gets past latest.txt in each way that
 // there is, so only the other checks on the folder can stop it.
 fn command_past_latest(requests: Str, newest: Int) -> Text {
@@ -597,18 +530,6 @@ test "zipping the newest batch into a subfolder stops the run" with scenarios {
     expect stop_message(command_past_latest("first", 1))
       == "sent/archive/0001.zip: this may be a batch that was renamed or moved"
   })
-}
-
-fn link(at: Path, target: Path) {
-  file_details.make_symlink(target, at) catch e { panic("{e}") }
-}
-
-fn remove_tree(path: Path) {
-  io.remove_tree(path) catch e { panic("{e}") }
-}
-
-fn chmod(path: Path, mode: Int) {
-  file_details.chmod(path, mode) catch e { panic("{e}") }
 }
 
 test "moving the newest batch into a subfolder that's a link stops the run" with scenarios {
@@ -673,12 +594,6 @@ test "the newest batch is withdrawn by taking it out of the folder, and saying s
       == "--withdrawn 1 isn't allowed: it's only for the batch that sent/latest.txt "
         + "names, once that batch's folder is removed. Check the number, or leave the option out"
   })
-}
-
-fn not_last_saved(number: Int) -> Text {
-  "batch {name_of(number)} isn't the one last saved under that number, says sent/latest.txt. "
-    + "Put the right batch back. Only if this one was saved by a run with --withdrawn {number} "
-    + "that then crashed or failed, write just {name_of(number)} in latest.txt"
 }
 
 test "a withdrawn batch that's put back doesn't pass for its replacement" with scenarios {
@@ -1022,33 +937,6 @@ test "a lost batch is withdrawn, and the next one waits for sound inputs" with s
   })
 }
 
-const ach_header = "trace,date,direction,routing,account,name,amount,account_type,class"
-const bank_csv = """
-  bank_routing,bank_name,company_name,company_id
-  011000015,First Example Bank,Acme Payroll,1123456789
-  """
-
-// One original of 100.00 that a bank file can carry. `first` asks for 60.00 of it, and `second` for
-// 60.00 and then 40.00.
-fn with_ach_files(is_zero_lost: Bool = false, scene: fn()) {
-  trace = if is_zero_lost { "11000010000001" } else { "011000010000001" }
-  originals = "{ach_header}\n{trace},2027-01-19,debit,011000015,0042,Ann Lee,100.00,checking,PPD\n"
-  with_files(
-    [
-      ("originals", originals),
-      ("first", "id,trace,amount\nR1,011000010000001,60\n"),
-      ("second", "id,trace,amount\nR2,011000010000001,60\nR3,011000010000001,40\n"),
-      ("calendar", calendar_file),
-      ("bank", bank_csv),
-    ],
-    scene,
-  )
-}
-
-fn ach_command(requests: Str, date: Str = "2027-01-19") -> Text {
-  command(requests, date) + " --ach bank"
-}
-
 test "--ach adds a bank file and a line of output, and changes nothing else" with scenarios {
   with_ach_files(() => {
     by_hand = run_command(command("first"))
@@ -1140,10 +1028,6 @@ test "two runs at once don't share a modifier or a sequence" with scenarios {
     write_file("second", "id,trace,amount\nR2,011000010000001,40\n")
     check_concurrent(ach_command("first"), ach_command("second"))
   })
-}
-
-fn ach_text(lines: [Text], fillers: Int) -> Text {
-  lines.join("\n") + "\n" + "{"9".repeat(94)}\n".repeat(fillers)
 }
 
 test "a day's batches, with and without --ach, give the files that the bank expects"
@@ -1287,11 +1171,6 @@ test "a day's batches, with and without --ach, give the files that the bank expe
   })
 }
 
-fn account_warning(originals: Str) -> Text {
-  "reversals: {originals}: a trace number had lost its leading zero, and accounts may have too. "
-    + "Check this file's account numbers before the batch is sent\n"
-}
-
 test "only an original's lost zero causes the warning, once, even if no request names it"
     with scenarios {
   lost: [Str] = ["11000010000004", " 11000010000005\t"].filter(_ => each(true, false))
@@ -1419,12 +1298,6 @@ test "money that an earlier release reversed without the zero isn't reversed aga
       .starts_with("batch 0002: 1 reversed, 1 rejected, debits 0.00, credits 40.00\n")
     expect saved_text("sent/0001/batch.json") == earlier
   })
-}
-
-// Returns the id, the trace number and the reason of each of a batch's rejections.
-fn rejections_in(number: Int) -> List<Text> {
-  rows = csv.rows(saved_text("sent/{name_of(number)}/rejected.csv"), ',') catch e { panic("{e}") }
-  rows[1..].map(row => "{csv.unescape_formula(row[0])} {csv.unescape_formula(row[1])} {row[3]}")
 }
 
 test "a day's batches, from files that a spreadsheet has saved, get back just the lost zeros"
@@ -1560,29 +1433,6 @@ test "a day's batches, from files that a spreadsheet has saved, get back just th
     expect stop_message(command("fifth", "2027-01-07") + " --ach spaced-bank.csv")
       .contains("spaced-bank.csv")
   })
-}
-
-// Files for a run on January 7, with cells that a spreadsheet has quoted or mangled. Only the first
-// two originals have sound accounts.
-fn with_spreadsheet_files(scene: fn()) {
-  originals = """
-    {ach_header}
-    011000010000001,2027-01-05,debit,011000015,0042,"Lee, Ann",100.00,checking,PPD
-    011000010000002,2027-01-05,credit,021000021,Ab-12 9,"Bo ""B"" Diaz",250.00,savings,CCD
-    011000010000003,2027-01-05,debit,011000015,1.23457E+11,Cy Okafor,40.00,checking,PPD
-    011000010000004,2027-01-05,debit,011000015,'0042,Di Novak,15.00,checking,PPD
-    011000010000005,2027-01-05,debit,011000015,N/A,Ed Sato,8.00,checking,PPD
-
-    """
-  with_files(
-    [
-      ("originals", originals),
-      ("whole", "id,trace,amount\nR1,011000010000001,\n"),
-      ("calendar", "date,kind,\n2027-01-01,holiday,New Year\n"),
-      ("bank", bank_csv),
-    ],
-    scene,
-  )
 }
 
 test "ditto marks don't merge two originals, or hide a request or a holiday" with scenarios {
