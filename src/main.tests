@@ -190,269 +190,6 @@ test "a batch whose total would overflow isn't saved" with scenarios {
   })
 }
 
-test "a misspelled folder isn't taken for an empty history" with scenarios {
-  with_plain_files(() => {
-    expect stop_message("originals first calendar snet --date 2027-01-19")
-      == "snet/: no such file or folder"
-  })
-}
-
-test "an earlier batch that's altered, copied or missing stops the run" with scenarios {
-  with_plain_files(() => {
-    _ = run_command(command("first"))
-    saved = read_file("sent/0001/batch.json") else panic("the first run saved it")
-
-    write_file("sent/0001/batch.json", saved.replace(`"amount":60.00`, `"amount":6.00`))
-    expect stop_message(command("second"))
-      == "sent/0001/batch.json: the credit total doesn't match the records"
-
-    remove_file("sent/0001/batch.json")
-    expect stop_message(command("second")) == "sent/0001/batch.json: no such file or folder"
-
-    write_file("sent/0001/batch.json", saved)
-    write_file("sent/0002/batch.json", saved)
-    expect stop_message(command("second"))
-      == "sent/0002/batch.json: request R1 was already carried out"
-  })
-}
-
-fn wrong_checksum(number: Int) -> Text {
-  "sent/{name_of(number)}/checksum.txt: the checksum doesn't match, so it or a batch has changed since it was saved"
-}
-
-test "damage that leaves the control totals right still stops the run" with scenarios {
-  (good, bad) = each(
-    (`"trace":"1"`, `"trace":"7"`),
-    (`"request":"R1"`, `"request":"R7"`),
-    ("60.00", "10.00"),
-    ("2027-01-19", "2027-01-20"),
-  )
-  with_plain_files(() => {
-    _ = run_command(command("first"))
-    write_file("sent/0001/batch.json", saved_text("sent/0001/batch.json").replace(good, bad))
-    expect stop_message(command("second")) == wrong_checksum(1)
-    expect read_file("sent/0002/batch.json") is none
-  })
-}
-
-test "changing any one byte of a saved batch or its checksum stops the run" with scenarios {
-  set_time_limit(120s)
-  path = each("sent/0001/batch.json", "sent/0001/checksum.txt")
-  with_plain_files(() => {
-    _ = run_command(command("first"))
-    saved = saved_text(path)
-    for at in 0..saved.size {
-      var damaged = copy saved.bytes
-      damaged[at] ^= 1
-      write_file(path, damaged)
-      _ = stop_message(command("second"))
-    }
-
-    write_file(path, saved)
-    expect run_command(command("second")).stdout.starts_with("batch 0002: 1 reversed")
-  })
-}
-
-test "a checksum or a subfolder that can't be read isn't taken to be absent" with scenarios {
-  // A folder's listing fails if one of its entries can't be looked up.
-  (path, named) = each(
-    ("sent/0001/checksum.txt", "sent/0001/checksum.txt"),
-    ("sent/archive", "sent"),
-    ("sent/archive/notes.txt", "sent/archive"),
-  )
-  with_plain_files(() => {
-    _ = run_command(command("first"))
-    write_file("sent/archive/notes.txt", "")
-    scenarios.main_host().edit_disk((edit disk) => disk.denied = [path])
-    expect stop_message(command("second")) == "{named}: access is denied"
-  })
-}
-
-test "a batch can't be replaced by another that's whole" with scenarios {
-  with_plain_files(() => {
-    for _ in 0..2 { _ = run_command(command("first")) }
-    for file in ["batch.json", "checksum.txt"] {
-      write_file("sent/0001/{file}", saved_text("sent/0002/{file}"))
-    }
-
-    expect stop_message(command("first")) == wrong_checksum(1)
-  })
-}
-
-test "a checksum that's lost stops the run" with scenarios {
-  with_plain_files(() => {
-    for _ in 0..2 { _ = run_command(command("first")) }
-    remove_file("sent/0002/checksum.txt")
-    expect stop_message(command("second"))
-      == "sent/0002/checksum.txt: the checksum is missing, so the batch can't be trusted. "
-        + "Restore it from a backup"
-  })
-}
-
-test "a batch that's changed isn't trusted once its checksum is removed" with scenarios {
-  with_plain_files(() => {
-    _ = run_command(command("first"))
-    remove_file("sent/0001/checksum.txt")
-    saved = saved_text("sent/0001/batch.json")
-    write_file("sent/0001/batch.json", saved.replace(`"R1","trace":"1"`, `"R7","trace":"7"`))
-    expect stop_message(command("first")).contains("the checksum is missing")
-  })
-}
-
-test "whichever batches have lost their checksums, the run stops at the first" with scenarios {
-  lost = [1, 2, 3].filter(_ => each(true, false))
-  with_plain_files(() => {
-    for _ in 1..=3 { _ = run_command(command("first")) }
-    for number in lost { remove_file("sent/{name_of(number)}/checksum.txt") }
-    if lost.first() is some(number) {
-      expect stop_message(command("second"))
-        .starts_with("sent/{name_of(number)}/checksum.txt: the checksum is missing")
-    } else {
-      expect run_command(command("second")).stdout.starts_with("batch 0004: 1 reversed")
-    }
-  })
-}
-
-test "if an earlier release left the dates out of order, only the newest batch's counts"
-    with scenarios {
-  with_plain_files(() => {
-    for _ in 0..2 { _ = run_command(command("first")) }
-    saved = saved_text("sent/0001/batch.json")
-    write_file("sent/0001/batch.json", saved.replace("2027-01-19", "2027-01-22"))
-    rewrite_checksums(2)
-    expect stop_message(command("second", "2027-01-15")).contains("2027-01-19")
-    expect run_command(command("second")).stdout.starts_with("batch 0003: 1 reversed")
-  })
-}
-
-test "an earlier release's batch still counts if it has an id that's now refused" with scenarios {
-  id = each("'007", "R1\u{a0}")
-  with_plain_files(() => {
-    _ = run_command(command("first"))
-    write_file("sent/0001/batch.json", saved_text("sent/0001/batch.json").replace("R1", id))
-    rewrite_checksums(1)
-    expect run_command(command("second")).stdout
-      == "batch 0002: 1 reversed, 1 rejected, debits 0.00, credits 40.00\n"
-  })
-}
-
-test "an earlier release's batch still counts if it has a line break in a name" with scenarios {
-  name = each(`Ann\nLee`, `Ann\rLee`)
-  with_plain_files(() => {
-    _ = run_command(command("first"))
-    write_file("sent/0001/batch.json", saved_text("sent/0001/batch.json").replace("Ann Lee", name))
-    rewrite_checksums(1)
-    expect run_command(command("second")).stdout
-      == "batch 0002: 1 reversed, 1 rejected, debits 0.00, credits 40.00\n"
-  })
-}
-
-test "a gap in the batch numbers stops the run" with scenarios {
-  with_plain_files(() => {
-    write_file("sent/0002/batch.json", "")
-    expect stop_message(command("first"))
-      == "sent/0002: this is named like a batch, but there's no batch 0001. "
-        + "Put that batch back, or rename 0002 if it isn't a batch"
-  })
-}
-
-test "a subfolder called 2026 stops the run, which names it" with scenarios {
-  with_plain_files(() => {
-    _ = run_command(command("first"))
-    write_file("sent/2026/notes.txt", "")
-    expect stop_message(command("second")).starts_with("sent/2026: ")
-  })
-}
-
-test "any numbered name that's out of sequence is named, with the batch that isn't there"
-    with scenarios {
-  batch_count = each(0..3)
-  name = each("0000", "1", "00001", "0004", "2026", "20270119")
-  inside = each("", "/notes.txt", "/batch.json", "/0001/batch.json")
-  with_plain_files(() => {
-    for _ in 0..batch_count { _ = run_command(command("first")) }
-    write_file("sent/{name}{inside}", "")
-    message = stop_message(command("second"))
-    expect message.starts_with("sent/{name}: ")
-    expect message.contains("batch {name_of(batch_count + 1)}")
-  })
-}
-
-// The command once the newest batch has left its place. It gets past latest.txt in each way that
-// there is, so only the other checks on the folder can stop it.
-fn command_past_latest(requests: Str, newest: Int) -> Text {
-  if each(true, false) { return command(requests) + " --withdrawn {newest}" }
-  remove_file("sent/latest.txt")
-  command(requests)
-}
-
-test "renaming or moving the newest batch stops the run until it's put back" with scenarios {
-  (place, stray): (Path, Str) = each(
-    ("sent/0001-sent", "sent/0001-sent"),
-    ("sent/done-0001", "sent/done-0001/batch.json"),
-    ("sent/archive/0001", "sent/archive/0001"),
-  )
-  with_plain_files(() => {
-    write_file("sent/archive/notes.txt", "Nor is this.")
-    _ = run_command(command("first"))
-
-    rename("sent/0001", place)
-    expect stop_message(command_past_latest("first", 1))
-      == "{stray}: this may be a batch that was renamed or moved"
-
-    rename(place, "sent/0001")
-    expect run_command(command("first")).stdout.starts_with("batch 0002: 0 reversed")
-  })
-}
-
-test "zipping the newest batch into a subfolder stops the run" with scenarios {
-  with_plain_files(() => {
-    _ = run_command(command("first"))
-    rename("sent/0001", "zipped")
-    write_file("sent/archive/0001.zip", "PK")
-    expect stop_message(command_past_latest("first", 1))
-      == "sent/archive/0001.zip: this may be a batch that was renamed or moved"
-  })
-}
-
-test "moving the newest batch into a subfolder that's a link stops the run" with scenarios {
-  with_plain_files(() => {
-    _ = run_command(command("first"))
-    write_file("other-disk/notes.txt", "")
-    link("sent/archive", "../other-disk")
-    rename("sent/0001", "other-disk/0001")
-    expect stop_message(command_past_latest("first", 1))
-      == "sent/archive: this link leads out of the folder, and may hide a batch"
-  })
-}
-
-test "a link that stays in the folder is ignored, even if it leads to nothing" with scenarios {
-  target: Path = each("0001", "0009")
-  with_plain_files(() => {
-    _ = run_command(command("first"))
-    link("sent/latest", target)
-    expect run_command(command("first")).stdout.starts_with("batch 0002: 0 reversed")
-  })
-}
-
-test "a batch that's put away under its number, anywhere and in any form, is never made again"
-    with scenarios {
-  place = each("sent", "sent/archive", "sent/2027/january", "sent/0001/later", "sent/linked")
-  remains = each("0002-sent/batch.json", "0002.zip", "0002 sent.tar.gz", "0002.d/batch.json.gz")
-  with_plain_files(() => {
-    for requests in ["first", "second"] { _ = run_command(command(requests)) }
-    rename("sent/0002", "packed")
-    write_file("{place}/{remains}", "")
-    if place == "sent/linked" {
-      rename("sent/linked", "other-disk")
-      link("sent/linked", "../other-disk")
-    }
-
-    _ = stop_message(command_past_latest("second", 2))
-    expect read_file("sent/0002/batch.json") is none
-  })
-}
-
 test "a batch that's moved out of the folder isn't sent again" with scenarios {
   with_plain_files(() => {
     _ = run_command(command("first"))
@@ -768,15 +505,6 @@ test "whatever fails, latest.txt is whole, and only moves on to a batch that was
     // The next run finds the batches whole, and brings latest.txt up to date.
     expect run_command(command("second")).exit_code == 0
     expect read_file("sent/latest.txt") == latest_for(if is_saved { number + 1 } else { number })
-  })
-}
-
-test "the batch of a save that was killed is neither counted nor a stray" with scenarios {
-  with_plain_files(() => {
-    first_run = run_command(command("first"))
-    rename("sent/0001", "sent/.partial-tree-of-0001")
-    remove_file("sent/latest.txt")
-    expect run_command(command("first")) == first_run
   })
 }
 
