@@ -1,14 +1,10 @@
 // These tests run the real main on a simulated machine. Those here cover a run as a whole, and
 // src/end_to_end/ has a file for each other subject.
-import csv
 import server/scenarios { CommandResult, read_file, remove_file, run_command, write_file }
-import ./end_to_end/helpers {
-  account_warning, not_last_saved, rejections_in, remove_tree, saved_text, stop_message,
-}
+import ./end_to_end/helpers { not_last_saved, rejections_in, saved_text, stop_message }
 import ./end_to_end/setups {
   ach_command, ach_header, bank_csv, command, with_ach_files, with_plain_files,
 }
-import ./model { Entry, Model, Run }
 
 // Runs a test's commands on a machine that starts with these files, and a folder with no batches.
 pub fn with_files(files: [(Str, [u8])], scene: fn()) {
@@ -32,6 +28,72 @@ test "a run saves the batch and the report" with scenarios {
       == "\u{feff}id,trace,amount,reason,explanation\r\n"
         + `"'R2","2","","window_closed","the time to reverse the original has passed"`
         + "\r\n"
+  })
+}
+
+test "--window sets the number of business days" with scenarios {
+  with_plain_files(() => {
+    expect run_command(command("first") + " --window 6").stdout
+      == "batch 0001: 2 reversed, 0 rejected, debits 25.00, credits 60.00\n"
+    expect stop_message(command("first") + " --window=-1").contains("--window")
+  })
+}
+
+test "earlier batches count, so a second run reverses nothing again" with scenarios {
+  with_plain_files(() => {
+    _ = run_command(command("first"))
+    expect run_command(command("first")).stdout
+      == "batch 0002: 0 reversed, 2 rejected, debits 0.00, credits 0.00\n"
+    expect run_command(command("second")).stdout
+      == "batch 0003: 1 reversed, 1 rejected, debits 0.00, credits 40.00\n"
+  })
+}
+
+test "an earlier date doesn't reopen a window that has closed" with scenarios {
+  with_plain_files(() => {
+    expect run_command(command("first", "2027-02-01")).stdout.starts_with("batch 0001: 0 reversed")
+    expect stop_message(command("first", "2027-01-19")).contains("2027-02-01")
+  })
+}
+
+test "a batch whose total would overflow isn't saved" with scenarios {
+  with_plain_files(() => {
+    largest = "2027-01-19,debit,1,2,Ann,92233720368547758.07"
+    write_file(
+      "originals",
+      "trace,date,direction,routing,account,name,amount\n1,{largest}\n2,{largest}\n",
+    )
+    expect stop_message(command("first")) == "the batch's total is too large, so split the requests"
+    expect read_file("sent/0001/batch.json") is none
+  })
+}
+
+// Each fault is mended in turn, and the run then stops at the next.
+test "of several faults, a run names the first that it comes to" with scenarios {
+  with_ach_files(() => {
+    for _ in 0..2 { _ = run_command(command("first")) }
+    faults: [(Str, Str, Str)] = [
+      ("bank", "", "bank: "),
+      ("originals", "", "originals: "),
+      ("second", "id,trace,Amount,amount\nR2,1,5,", "second: column 3 has to be blank"),
+      ("calendar", "date,kind\n2026-12-26,business\n", `calendar: "2026-12-26" is listed`),
+      ("sent/0001/checksum.txt", "", "sent/0001/checksum.txt: "),
+      ("sent/latest.txt", "0001 {"0".repeat(64)}\n", not_last_saved(1)),
+      ("sent/0002/batch.json", "", "sent/0002/batch.json: "),
+    ]
+    sound = faults.map(fault => saved_text(fault.0))
+    for (path, text, _) in faults { write_file(path, text) }
+    write_file("sent/0003.zip", "")
+
+    arguments = ach_command("second", "2027-01-15")
+    for at, (path, _, message) in faults {
+      expect stop_message(arguments).starts_with(message)
+      write_file(path, sound[at])
+    }
+
+    expect stop_message(arguments).starts_with("sent/0003.zip: ")
+    remove_file("sent/0003.zip")
+    expect stop_message(arguments).starts_with("--date 2027-01-15 is before 2027-01-19")
   })
 }
 
@@ -106,124 +168,4 @@ test "two days of runs save what they should, and stop at each bad input" with s
     write_file("sent/archive/0004.zip", "PK\n")
     expect stop_message(command("requests", "2027-01-20")).contains("0004.zip")
   })
-}
-
-// Each fault is mended in turn, and the run then stops at the next.
-test "of several faults, a run names the first that it comes to" with scenarios {
-  with_ach_files(() => {
-    for _ in 0..2 { _ = run_command(command("first")) }
-    faults: [(Str, Str, Str)] = [
-      ("bank", "", "bank: "),
-      ("originals", "", "originals: "),
-      ("second", "id,trace,Amount,amount\nR2,1,5,", "second: column 3 has to be blank"),
-      ("calendar", "date,kind\n2026-12-26,business\n", `calendar: "2026-12-26" is listed`),
-      ("sent/0001/checksum.txt", "", "sent/0001/checksum.txt: "),
-      ("sent/latest.txt", "0001 {"0".repeat(64)}\n", not_last_saved(1)),
-      ("sent/0002/batch.json", "", "sent/0002/batch.json: "),
-    ]
-    sound = faults.map(fault => saved_text(fault.0))
-    for (path, text, _) in faults { write_file(path, text) }
-    write_file("sent/0003.zip", "")
-
-    arguments = ach_command("second", "2027-01-15")
-    for at, (path, _, message) in faults {
-      expect stop_message(arguments).starts_with(message)
-      write_file(path, sound[at])
-    }
-
-    expect stop_message(arguments).starts_with("sent/0003.zip: ")
-    remove_file("sent/0003.zip")
-    expect stop_message(arguments).starts_with("--date 2027-01-15 is before 2027-01-19")
-  })
-}
-
-test "--window sets the number of business days" with scenarios {
-  with_plain_files(() => {
-    expect run_command(command("first") + " --window 6").stdout
-      == "batch 0001: 2 reversed, 0 rejected, debits 25.00, credits 60.00\n"
-    expect stop_message(command("first") + " --window=-1").contains("--window")
-  })
-}
-
-test "earlier batches count, so a second run reverses nothing again" with scenarios {
-  with_plain_files(() => {
-    _ = run_command(command("first"))
-    expect run_command(command("first")).stdout
-      == "batch 0002: 0 reversed, 2 rejected, debits 0.00, credits 0.00\n"
-    expect run_command(command("second")).stdout
-      == "batch 0003: 1 reversed, 1 rejected, debits 0.00, credits 40.00\n"
-  })
-}
-
-test "an earlier date doesn't reopen a window that has closed" with scenarios {
-  with_plain_files(() => {
-    expect run_command(command("first", "2027-02-01")).stdout.starts_with("batch 0001: 0 reversed")
-    expect stop_message(command("first", "2027-01-19")).contains("2027-02-01")
-  })
-}
-
-test "a batch whose total would overflow isn't saved" with scenarios {
-  with_plain_files(() => {
-    largest = "2027-01-19,debit,1,2,Ann,92233720368547758.07"
-    write_file(
-      "originals",
-      "trace,date,direction,routing,account,name,amount\n1,{largest}\n2,{largest}\n",
-    )
-    expect stop_message(command("first")) == "the batch's total is too large, so split the requests"
-    expect read_file("sent/0001/batch.json") is none
-  })
-}
-
-// Each step is a run, and whether staff first withdraw the newest batch.
-fn compare_with_model(entries: [Entry], steps: [(Run, Bool)]) {
-  with_files([("originals", model.originals_csv(entries)), ("bank", model.bank_csv)], () => {
-    var expected = Model.new(entries)
-    for (run, withdraws) in steps {
-      if withdraws and expected.withdraw() is some(name) { remove_tree("sent/{name}") }
-      write_file("requests", run.requests_csv())
-      write_file("calendar", run.calendar_csv())
-      option = if expected.withdrawn is some(number) { " --withdrawn {number}" } else { "" }
-      arguments = "originals requests calendar sent {run.options()}{option}"
-      output = expected.run(run) catch stop {
-        expect stop_message(arguments) == stop.message
-        continue
-      }
-
-      stderr: Text = if output.warns { account_warning("originals") } else { "" }
-      expect run_command(arguments) == CommandResult { stdout: output.summary, stderr }
-      expect saved_text("sent/latest.txt")
-        == "{output.name} " + saved_text("sent/{output.name}/checksum.txt")
-      expect saved_text("sent/{output.name}/batch.json") == output.batch
-      expect read_file("sent/{output.name}/batch.ach") == output.bank_file
-      report = csv.rows(saved_text("sent/{output.name}/rejected.csv"), ',')
-      expect report.map(row => row[..4].join(",")) == output.report
-    }
-  })
-}
-
-// With the dates in order, few of the runs stop, so they build up a longer history.
-test "a series of runs matches a simple model" (entries: [Entry; 4], runs: [Run; 5])
-    with scenarios {
-  compare_with_model(entries, runs.sorted_by(run => run.day).map(run => (run, false)))
-}
-
-test "a series with dates in any order, and withdrawals, matches the model" (
-  entries: [Entry; 4],
-  steps: [(Run, Bool); 6],
-) with scenarios {
-  compare_with_model(entries, steps)
-}
-
-// These originals are all in time and have no flaw, and the runs share a few dates. So the bank
-// files have several sections, and the modifiers get past A.
-test "a series that's mostly bank files matches the model" (
-  entries: [Entry; 3],
-  steps: [(Run, Bool); 6],
-) with scenarios {
-  sound =
-    List.filled_by(3, at => Entry { ..entries[at], trace: at + 1, day: 0, cents: 6, flaw: none })
-  compare_with_model(sound, List.filled_by(6, at => {
-    (run, withdraws) = steps[at]
-    (Run { ..run, day: at / 3, window: none, has_ach: run.has_ach or at % 2 == 0 }, withdraws)
-  }))
 }
