@@ -5,6 +5,12 @@
 import codec
 import sha256 { Sha256 }
 
+// A SHA-256, in lowercase hex.
+pub type Checksum = Text where it.size == 64 and it.bytes.all(byte => byte is '0'..='9' | 'a'..='f')
+
+// What a batch's checksum.txt holds.
+pub fn file_text(checksum: Checksum) -> Text { "{checksum}\n" }
+
 // The batch files that have been read so far.
 pub type Chain { hash: Sha256 }
 
@@ -16,17 +22,20 @@ pub table Problem | message: LogLine {
 pub fn Chain.new() -> Chain { Chain { hash: Sha256.new() } }
 
 // The checksum to save with the next batch, whose file holds `text`.
-pub fn Chain.next_checksum(self, text: Str) -> Text {
+pub fn Chain.next_checksum(self, text: Str) -> Checksum {
   var hash = copy @hash
   hash.add(text)
-  line(hash)
+  codec.hex(hash.digest())
 }
 
-// Adds the next batch's file, and compares the checksum that was saved with it.
-pub fn Chain.add(edit self, text: Str, saved_checksum: Text?) {
-  checksum = saved_checksum else fail Problem.missing
+// Adds the next batch's file, and returns its checksum. Fails unless that's what the batch's
+// checksum.txt holds. `saved_text` is the text of that file, if there is one.
+pub fn Chain.add(edit self, text: Str, saved_text: Text?) -> Checksum {
+  claim if succeeds { saved_text == file_text(result) }
+
+  saved = saved_text else fail Problem.missing
   @hash.add(text)
-  if checksum != line(@hash) { fail Problem.wrong }
+  checksum: Checksum = codec.hex(@hash.digest())
+  if saved != file_text(checksum) { fail Problem.wrong }
+  checksum
 }
-
-fn line(hash: Sha256) -> Text { "{codec.hex(hash.digest())}\n" }

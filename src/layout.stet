@@ -1,5 +1,6 @@
 // The names in the folder of batches. A path here is relative to that folder, as in
 // 0001/batch.json.
+import ./checksum { Checksum }
 
 pub const batch_file = "batch.json"
 pub const checksum_file = "checksum.txt"
@@ -11,18 +12,17 @@ pub fn batch_name(number: Int) -> Text { number.zero_pad(4) }
 
 fn batch_path(number: Int) -> Text { "{batch_name(number)}/{batch_file}" }
 
-// What latest.txt says of the batch that was saved last. The checksum is the text of that batch's
-// checksum.txt, line break included. Staff and earlier releases write just the number.
-pub data Latest { number: BatchNumber, checksum: Text? = none }
+// What latest.txt says of the batch that was saved last. Staff and earlier releases write just the
+// number.
+pub data Latest { number: BatchNumber, checksum: Checksum? = none }
 
-pub fn latest_line(number: Int, checksum: Str) -> Text { "{batch_name(number)} {checksum}" }
+pub fn latest_line(number: Int, checksum: Checksum) -> Text { "{batch_name(number)} {checksum}\n" }
 
 pub fn parse_latest(text: Str) -> Latest? {
   (digits, rest) = text.trim().cut(' ')
   number = try BatchNumber.of(try digits.parse_digits(10))
   hex = rest else return Latest { number }
-  if hex.size != 64 or not hex.bytes.all(byte => byte is '0'..='9' | 'a'..='f') { return none }
-  Latest { number, checksum: "{hex}\n" }
+  Latest { number, checksum: try Checksum.of(hex) }
 }
 
 fn is_numbered(name: Str) -> Bool { name.parse_digits(10) is not none }

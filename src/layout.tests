@@ -37,7 +37,7 @@ test "the numbers go on past four digits" {
 }
 
 test "latest.txt reads back, and a damaged checksum isn't taken to be absent" {
-  checksum = "0123456789abcdef".repeat(4) + "\n"
+  checksum: Checksum = "0123456789abcdef".repeat(4)
   line = latest_line(12, checksum)
   expect parse_latest(each(line, line.replace("\n", "\r\n"))) == Latest { number: 12, checksum }
   expect parse_latest(each("12", " 0012 \r\n")) == Latest { number: 12 }

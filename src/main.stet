@@ -12,7 +12,7 @@ import io
 import json
 import system
 import time { Date }
-import ./checksum { Chain }
+import ./checksum { Chain, Checksum, file_text }
 import ./layout { BatchNumber, Latest, batch_file, batch_name, checksum_file, latest_file }
 import ./reversals/ach { Delivery, Sender }
 import ./reversals/bank_file { BankFile, Place }
@@ -184,7 +184,7 @@ spec fn is_listed(folder: Path, number: Int) -> Bool {
 
 spec fn agrees_with(latest: Latest?, folder: Path, batch_count: Int) -> Bool {
   if latest is some(named) and named.checksum is some(checksum) and named.number <= batch_count {
-    is_text_of(checksum_path(folder, named.number), checksum)
+    is_text_of(checksum_path(folder, named.number), "{checksum}\n")
   } else {
     true
   }
@@ -403,15 +403,15 @@ fn load_history(folder: Path, batch_count: Size, latest: Latest?) -> History {
     record_count += batch.records.size
     spec batches = batches + [batch]
 
-    saved_checksum = read_checksum(checksum_path(folder, number))
-    chain.add(text, saved_checksum) catch problem {
+    saved_text = read_checksum(checksum_path(folder, number))
+    checksum = chain.add(text, saved_text) catch problem {
       fail Failure.bad_input("{checksum_path(folder, number)}: {problem.message}")
     }
 
     // A withdrawn batch matches its own checksum, so only latest.txt tells it from its replacement.
     if latest?.number == number
         and latest?.checksum is some(last_saved)
-        and saved_checksum != last_saved {
+        and checksum != last_saved {
       name = batch_name(number)
       fail Failure.bad_input(
         "batch {name} isn't the one last saved under that number, says {latest_path(folder)}. "
@@ -425,11 +425,11 @@ fn load_history(folder: Path, batch_count: Size, latest: Latest?) -> History {
 }
 
 // The batch's files appear together or not at all, and never replace an earlier one's.
-fn save(path: Path, batch_json: Str, checksum: Str, report: Str, ach_file: BankFile?) {
+fn save(path: Path, batch_json: Str, checksum: Checksum, report: Str, ach_file: BankFile?) {
   options = system.TreeOptions { max_total_bytes: Size.largest(), mode: 0o666 }
   file_trees.save_tree_with(path, options, (edit tree) => {
     tree.add_file(batch_file, fill: add => add(batch_json))
-    tree.add_file(checksum_file, fill: add => add(checksum))
+    tree.add_file(checksum_file, fill: add => add(file_text(checksum)))
     tree.add_file("rejected.csv", fill: add => add(report))
     if ach_file is some(file) { tree.add_file("batch.ach", fill: add => add(file.text())) }
   })

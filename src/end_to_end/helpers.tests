@@ -78,9 +78,9 @@ pub fn rewrite_checksums(batch_count: Int) {
   var chain = Chain.new()
   for number in 1..=batch_count {
     text = saved_text("sent/{name_of(number)}/batch.json")
-    checksum = chain.next_checksum(text)
-    write_file("sent/{name_of(number)}/checksum.txt", checksum)
-    chain.add(text, checksum)
+    checksum_text = "{chain.next_checksum(text)}\n"
+    write_file("sent/{name_of(number)}/checksum.txt", checksum_text)
+    _ = chain.add(text, checksum_text)
   }
 
   write_file("sent/latest.txt", "{name_of(batch_count)}\n")
