@@ -21,6 +21,7 @@ import ./reversals/builder { Outcome }
 import ./reversals/calendar { BusinessDays, Calendar, Window }
 import ./reversals/entries { Request }
 import ./reversals/ledger { Ledger }
+import ./reversals/report_file
 import ./reversals/sheets
 
 // Builds the next batch of reversals in FOLDER, with a report of the rejected requests.
@@ -85,7 +86,7 @@ claim before save(path, batch_json, _, report, _) {
       path == batch_folder(folder, batch_count + 1)
     })
     and any builder.build returned outcome {
-      json.means(batch_json, outcome.batch) and report == sheets.report(outcome.rejections)
+      json.means(batch_json, outcome.batch) and report == report_file.text(outcome.rejections)
     }
 }
 
@@ -511,7 +512,7 @@ fn run(options: Options) {
   name = batch_name(batch_count + 1)
   batch_json = outcome.batch.to_json() + "\n"
   next_checksum = history.chain.next_checksum(batch_json)
-  report = sheets.report(outcome.rejections)
+  report = report_file.text(outcome.rejections)
   path = batch_folder(folder, batch_count + 1)
   save(path, batch_json, next_checksum, report, ach_file) catch e {
     if needed_zero and is_left_by(e, path) { warn_about_accounts(options.originals.path()) }

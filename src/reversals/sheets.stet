@@ -1,11 +1,10 @@
-// Reads the input files, and writes the report of rejected requests. They're all CSV.
+// Reads the input files, which are all CSV.
 import csv { Csv }
 import format { Flat }
 import time { Date }
 import ./ach { AccountType, EntryClass, Sender }
-import ./builder { Rejection }
 import ./calendar { Calendar }
-import ./entries { Original, Request, restore_zero }
+import ./entries { Original, Request }
 import ./pairing { Originals, are_restored }
 
 const cell_padding = ascii_set(" \t")  // This is what `trim_cells` removes.
@@ -162,24 +161,4 @@ pub fn lists_year(text: Str, year: Int) -> Bool {
 spec fn is_open(rows: [CalendarRow], day: Int) -> Bool {
   (day - 4).floor_mod(7) < 5
     and not any row in rows { row.kind is :holiday and row.date.day_number() == day }
-}
-
-// The report is for a spreadsheet, which mustn't change an id or a trace number, or run a formula.
-pub fn report(rejections: [Rejection]) -> Text {
-  var sheet = csv.Writer.for_people(',', [:codes, :codes])
-  sheet.write_row(["id", "trace", "amount", "reason", "explanation"])
-  for rejection in rejections {
-    request = rejection.request
-    amount = request.amount?.text() else ""
-    reason = rejection.reason
-    sheet.write_row([
-      request.id,
-      restore_zero(request.trace),
-      amount,
-      reason.name,
-      reason.explanation,
-    ])
-  }
-
-  "\u{feff}{sheet.take_text()}"  // Excel needs this mark to read the file as UTF-8.
 }

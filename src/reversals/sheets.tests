@@ -1,5 +1,4 @@
 import unicode
-import ./entries { InputId }
 import ./samples { acme, january, original }
 
 const originals_header = "trace,date,direction,routing,account,name,amount"
@@ -281,13 +280,6 @@ test "an id may have spaces and apostrophes in it, and be in any script" {
   expect read_requests("id,trace,amount\n{id},1,\n")[0].id == id
 }
 
-test "a report that's read as requests never gives one a new id" (id: InputId) {
-  request = Request { id: each(id, "007", "R1", "1E5", "=A1", "a,=1", "'tis"), trace: "1" }
-  text = report([Rejection { request, reason: :repeated_request }])
-  requests = read_requests(text) catch _ { return }
-  expect requests == [request]
-}
-
 test "a calendar lists holidays, and may list business days" {
   days = read_calendar("date,kind\n2027-01-18,holiday\n2027-01-15,business\n2027-01-16,holiday\n")
   expect [14, 15, 16, 17, 18, 19].filter(day => days.is_business_day(january(day))) == [14, 15, 19]
@@ -298,22 +290,4 @@ test "a weekend or a holiday can't be listed as a business day" {
   expect read_calendar("date,kind\n{day},business\n2027-01-18,holiday\n") fails ConflictingDay {
     date: day,
   }
-}
-
-test "the report gives each reason, and is safe in a spreadsheet" {
-  rejections = [
-    Rejection { request: Request { id: "R1", trace: "007", amount: 5 }, reason: :no_original },
-    Rejection { request: Request { id: "=A1", trace: "12" }, reason: :fully_reversed },
-  ]
-  expect csv.rows(report(rejections), ',') == [
-    ["id", "trace", "amount", "reason", "explanation"],
-    ["'R1", "'007", "5.00", "no_original", "no original has this trace number"],
-    ["'=A1", "12", "", "fully_reversed", "the original is already fully reversed"],
-  ]
-}
-
-test "the report marks an id or a trace number that a spreadsheet would take for a date" {
-  code = each("MAR12", "JAN-07", "DEC-2026", "1-JAN", "10 AM")
-  text = report([Rejection { request: Request { id: code, trace: code }, reason: :no_original }])
-  expect csv.rows(text, ',')[1][..2] == ["'{code}", "'{code}"]
 }
