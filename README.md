@@ -94,7 +94,7 @@ If something doesn't fit the file, the run stops, saves nothing and says what it
 - **A cut elsewhere in a file.** Whole rows can be lost, and 30.00 can become 3.
 
 ## The library
-It's in src/reversals/, and touches no files. Start with `build`, in builder.stet. To make an `Original` or a `Request` from outside text, check it with `InputTrace.of` and `InputId.of`. The library puts back a lost zero itself, and `Originals.needed_zero` says whether an original needed one. A `Rejection` holds the request as it was given. The checks on the folder, the order of dates, the calendar's year and a cut in the requests are the command's. For the last two, a caller can use `sheets.lists_year` and `sheets.ends_before_amount`.
+It's in src/reversals/, and touches no files. Start with `build`, in builder.stet. To make an `Original` or a `Request` from outside text, check it with `InputTrace.of` and `InputId.of`. The library puts back a lost zero itself, and `Originals.needed_zero` says whether an original needed one. A `Rejection` holds the request as it was given. The checks on the folder, the order of dates, the calendar's year and a cut in the requests are the command's. For the last two, a caller can use `CalendarSheet.years` and `RequestSheet.ends_before_amount`.
 
 For a bank file, read the originals with `sheets.read_ach_originals`, pass `:by_ach` to `builder.build`, and give its batch to `bank_file.build`.
 

@@ -57,10 +57,10 @@ claim before builder.build(originals, requests, window, _, delivery) {
         }
       })
       and (any sheets.read_requests(text) returned found {
-        found == requests and is_text_of(options.requests.path(), text)
+        found.requests == requests and is_text_of(options.requests.path(), text)
       })
       and (any sheets.read_calendar(text) returned found {
-        identical(found, window.calendar) and is_text_of(options.calendar.path(), text)
+        identical(found.calendar, window.calendar) and is_text_of(options.calendar.path(), text)
       })
   }
 }
@@ -204,27 +204,26 @@ fn load<T: Owned, E: Shown>(path: Path, parse: fn(Str) -> T fails E) -> T {
 }
 
 fn load_requests(path: Path) -> List<Request> {
-  (requests, is_cut) =
-    load(path, text => (sheets.read_requests(text), sheets.ends_before_amount(text)))
-  if is_cut {
+  sheet = load(path, text => sheets.read_requests(text))
+  if sheet.ends_before_amount {
     fail Failure.bad_input(
       "{path}: it ends just before an amount, so it may have been cut short. "
         + "Get the whole file, or if that amount is meant to be blank, add a line break"
     )
   }
 
-  requests
+  sheet.requests
 }
 
 fn load_calendar(path: Path, year: Int) -> Calendar {
-  (days, has_year) = load(path, text => (sheets.read_calendar(text), sheets.lists_year(text, year)))
-  if not has_year {
+  sheet = load(path, text => sheets.read_calendar(text))
+  if not sheet.years.has(year) {
     fail Failure.bad_input(
       "{path}: no row is in {year}. Add that year's holidays, or a business day if it has none"
     )
   }
 
-  days
+  sheet.calendar
 }
 
 // With the slash, a missing folder is a failure, and no file is made in its place.

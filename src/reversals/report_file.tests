@@ -22,6 +22,6 @@ test "the report marks an id or a trace number that a spreadsheet would take for
 test "a report that's read as requests never gives one a new id" (id: InputId) {
   request = Request { id: each(id, "007", "R1", "1E5", "=A1", "a,=1", "'tis"), trace: "1" }
   report = text([Rejection { request, reason: :repeated_request }])
-  requests = sheets.read_requests(report) catch _ { return }
-  expect requests == [request]
+  sheet = sheets.read_requests(report) catch _ { return }
+  expect sheet.requests == [request]
 }

@@ -1,4 +1,7 @@
 // Reads the input files, which are all CSV.
+//
+// Every file is refused for a line break in a cell, and then for a row that can't be read. Each
+// reader's comment says what else it refuses, and what it leaves to its caller.
 import csv { Csv }
 import format { Flat }
 import time { Date }
@@ -9,6 +12,13 @@ import ./pairing { Originals, are_restored }
 
 const cell_padding = ascii_set(" \t")  // This is what `trim_cells` removes.
 
+// A row that can't be read fails the whole file. Skipping an original could make its twin look like
+// the only match.
+fn read_rows<T: Csv + Owned>(text: Str) -> List<T> {
+  refuse_line_breaks(text)
+  csv.decode<T>(text, ',', csv.RecordOptions { trim_cells: true })
+}
+
 pub data LineBreak { line: Size }
 
 LineBreak is Shown {
@@ -17,8 +27,8 @@ LineBreak is Shown {
   }
 }
 
-// CSV lets a quoted cell run on over several lines, so two stray quotes would make one row of all
-// those between them. Here each line has to be a whole row, which has its quotes in pairs.
+// CSV lets a quoted cell run on over several lines, so two unpaired quotes would make one row of
+// all those between them. Here each line has to be a whole row, which has its quotes in pairs.
 fn refuse_line_breaks(text: Str) {
   for index, line in text.lines() {
     if line.count(`"`) % 2 == 0 and not line.has('\r') { continue }
@@ -32,13 +42,7 @@ fn refuse_line_breaks(text: Str) {
   }
 }
 
-// A row that can't be read fails the whole file. Skipping an original could make its twin look like
-// the only match.
-fn read_rows<T: Csv + Owned>(text: Str) -> List<T> {
-  refuse_line_breaks(text)
-  csv.decode<T>(text, ',', csv.RecordOptions { trim_cells: true })
-}
-
+// Refuses nothing more. Originals that share a trace number are kept, for the review to reject.
 pub fn read_originals(text: Str) -> Originals {
   claim if read_rows<Original>(text) returns rows { succeeds and are_restored(result.all, rows) }
 
@@ -67,52 +71,56 @@ NotOneRow is Shown {
   fn text(self) -> LogLine { "needs exactly one row below its header, but has {@rows}" }
 }
 
+// Also refuses a file that has no row, or several.
 pub fn read_sender(text: Str) -> Sender {
   rows = read_rows<Sender>(text)
   [sender] = rows else fail NotOneRow { rows: rows.size }
   sender
 }
 
-pub data StrayCell { line: Size, column: Size }
+pub data RequestSheet {
+  requests: List<Request>,
 
-StrayCell is Shown {
+  // The file ends in the comma that opens its last amount, and then at most spaces and tabs. It may
+  // have been cut short, and that request then asks for the whole original by mistake.
+  ends_before_amount: Bool,
+}
+
+// Also refuses a cell that could be a misplaced amount. It's up to the caller to refuse a file that
+// `ends_before_amount`.
+pub fn read_requests(text: Str) -> RequestSheet {
+  requests = read_rows<Request>(text)
+  var reader = csv.named_reader(text, ',')
+  headings: List<Text> = reader.names.map(name => "{name.trim_chars(cell_padding)}")
+  refuse_misplaced_amounts(edit reader, headings)
+
+  ends_in_comma = text.trim_end_chars(cell_padding).ends_with(",")
+  RequestSheet { requests, ends_before_amount: ends_in_comma and headings.last() == "amount" }
+}
+
+pub data MisplacedAmount { line: Size, column: Size }
+
+MisplacedAmount is Shown {
   fn text(self) -> LogLine {
     "column {@column} has to be blank, on line {@line}, since it has no name or is amount with capitals. If that's the request's amount, move it to the amount column"
   }
 }
 
-pub fn read_requests(text: Str) -> List<Request> {
-  requests = read_rows<Request>(text)
-  refuse_stray_cells(text)
-  requests
-}
-
 // An amount that's typed in such a column leaves its own blank, which asks for the whole original.
 fn may_hide_amount(heading: Str) -> Bool {
-  name = heading.trim_chars(cell_padding)
-  name.is_empty() or (name != "amount" and name.equals_no_case_ascii("amount"))
+  heading.is_empty() or (heading != "amount" and heading.equals_no_case_ascii("amount"))
 }
 
-fn refuse_stray_cells(text: Str) {
-  var sheet = csv.named_reader(text, ',')
-  must_be_blank = sheet.names.map(name => may_hide_amount(name))
+fn refuse_misplaced_amounts(edit reader: csv.Reader, headings: [Text]) {
+  must_be_blank = headings.map(heading => may_hide_amount(heading))
   if not must_be_blank.has(true) { return }
-  while sheet.next() {
-    for at, cell in sheet.row {
+  while reader.next() {
+    for at, cell in reader.row {
       if must_be_blank[at] and not cell.trim_chars(cell_padding).is_empty() {
-        fail StrayCell { line: sheet.line, column: at + 1 }
+        fail MisplacedAmount { line: reader.line, column: at + 1 }
       }
     }
   }
-}
-
-// Says whether a requests file ends in a comma that opens its last amount, and then at most spaces
-// and tabs. That may be a file that was cut short, which `read_requests` would take to ask for the
-// whole original.
-pub fn ends_before_amount(text: Str) -> Bool {
-  if not text.trim_end_chars(cell_padding).ends_with(",") { return false }
-  columns = csv.named_reader(text, ',').names
-  columns.last() is some(name) and name.trim_chars(cell_padding) == "amount"
 }
 
 type DayKind = business | holiday
@@ -128,8 +136,18 @@ ConflictingDay is Shown {
   }
 }
 
+pub data CalendarSheet {
+  calendar: Calendar,
+
+  // The years that have a row, of either kind. In any other, holidays pass for business days.
+  years: Set<Int>,
+}
+
 // A weekday that isn't listed is a business day, so the file may list just the holidays.
-pub fn read_calendar(text: Str) -> Calendar {
+//
+// Also refuses a holiday or a weekend that's listed as a business day. It's up to the caller to
+// refuse a file whose `years` lack that of the batch.
+pub fn read_calendar(text: Str) -> CalendarSheet {
   claim if read_rows<CalendarRow>(text) returns listed {
     succeeds == every row in listed {
       if row.kind is :business { is_open(listed, row.date.day_number()) }
@@ -137,7 +155,7 @@ pub fn read_calendar(text: Str) -> Calendar {
   }
 
   claim if succeeds and read_rows<CalendarRow>(text) returns listed {
-    every day: Int { result.is_open(day) == is_open(listed, day) }
+    every day: Int { result.calendar.is_open(day) == is_open(listed, day) }
   }
 
   rows = read_rows<CalendarRow>(text)
@@ -148,13 +166,7 @@ pub fn read_calendar(text: Str) -> Calendar {
     }
   }
 
-  days
-}
-
-// Says whether a calendar file has a row, of either kind, in this year. If not, it's out of date,
-// and `read_calendar` would take all of that year's holidays for business days.
-pub fn lists_year(text: Str, year: Int) -> Bool {
-  read_rows<CalendarRow>(text).any(row => row.date.year == year)
+  CalendarSheet { calendar: days, years: Set.of(rows.map(row => row.date.year)) }
 }
 
 // The day is from Monday to Friday, and no row makes it a holiday. Day 4 was a Monday.

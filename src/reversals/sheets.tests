@@ -129,9 +129,9 @@ fn Input.count_rows(self, text: Str) -> Int {
   match self {
     :originals => read_originals(text).all.size
     :ach_originals => read_ach_originals(text).all.size
-    :requests => read_requests(text).size
+    :requests => read_requests(text).requests.size
     :calendar => {
-      days = read_calendar(text)
+      days = read_calendar(text).calendar
       [4, 5, 6, 7, 8].count(day => not days.is_business_day(january(day)))
     }
     :sender => {
@@ -166,7 +166,7 @@ test "every input has a row for each line, or is refused at the first row that r
   }
 }
 
-test "a stray quote or CR in an unquoted cell is told as that" {
+test "a quote or a CR in an unquoted cell is told as that" {
   (note, kind): (Str, csv.ErrorKind) = each((`5" nail`, :bare_quote), ("a\rb", :bare_cr))
   expect read_requests("id,trace,amount,note\nR1,1,5,{note}\n") fails csv.ParseError {
     line: 2,
@@ -175,14 +175,14 @@ test "a stray quote or CR in an unquoted cell is told as that" {
 }
 
 test "a request's amount may be blank, and the review judges its sign" {
-  expect read_requests("id,trace,amount\na,1,\nb,2,-3\n")
+  expect read_requests("id,trace,amount\na,1,\nb,2,-3\n").requests
     == [Request { id: "a", trace: "1" }, Request { id: "b", trace: "2", amount: -3 }]
 }
 
 test "the library reads requests that end before an amount, and leaves its caller to refuse them" {
   text = "id,trace,amount\na,1,"
-  expect read_requests(text) == [Request { id: "a", trace: "1" }]
-  expect ends_before_amount(text)
+  expect read_requests(text)
+    == RequestSheet { requests: [Request { id: "a", trace: "1" }], ends_before_amount: true }
 }
 
 test "an amount is never rounded or guessed" {
@@ -260,8 +260,8 @@ test "nothing that can't be seen makes an id or a trace number a different one" 
   for unseen in chars.filter(char => char.is_space() or unicode.is_default_ignorable(char)) {
     for cell in ["\"{unseen}7\"", "\"7{unseen}\""] {
       for row in ["{cell},7,", "7,{cell},"] {
-        requests = read_requests("id,trace,amount\n{row}\n") catch _ { continue }
-        expect requests == [Request { id: "7", trace: "7" }]
+        sheet = read_requests("id,trace,amount\n{row}\n") catch _ { continue }
+        expect sheet.requests == [Request { id: "7", trace: "7" }]
       }
 
       originals = read_originals(
@@ -277,11 +277,13 @@ test "nothing that can't be seen makes an id or a trace number a different one" 
 
 test "an id may have spaces and apostrophes in it, and be in any script" {
   id = each("REQ 12/3", "O'Neil-1", "=A1", "Büro-7", "取消1")
-  expect read_requests("id,trace,amount\n{id},1,\n")[0].id == id
+  expect read_requests("id,trace,amount\n{id},1,\n").requests[0].id == id
 }
 
 test "a calendar lists holidays, and may list business days" {
-  days = read_calendar("date,kind\n2027-01-18,holiday\n2027-01-15,business\n2027-01-16,holiday\n")
+  days = read_calendar(
+    "date,kind\n2027-01-18,holiday\n2027-01-15,business\n2027-01-16,holiday\n"
+  ).calendar
   expect [14, 15, 16, 17, 18, 19].filter(day => days.is_business_day(january(day))) == [14, 15, 19]
 }
 
