@@ -13,32 +13,17 @@ import json
 import system
 import time { Date }
 import ./checksum { Chain, Checksum, file_text }
+import ./failure { Failure }
+import ./inputs { Inputs }
 import ./layout { BatchNumber, Latest, batch_file, batch_name, checksum_file, latest_file }
-import ./reversals/ach { Delivery, Sender }
+import ./options { Options }
+import ./reversals/ach { Delivery }
 import ./reversals/bank_file { BankFile, Place }
 import ./reversals/batch { Batch }
 import ./reversals/builder { Outcome }
-import ./reversals/calendar { BusinessDays, Calendar, Window }
-import ./reversals/entries { Request }
 import ./reversals/ledger { Ledger }
 import ./reversals/report_file
 import ./reversals/sheets
-
-// Builds the next batch of reversals in FOLDER, with a report of the rejected requests.
-data Options {
-  originals: cli.File,  // the original entries, as CSV
-  requests: cli.File,  // the reversal requests, as CSV
-  calendar: cli.File,  // the holidays and business days, as CSV
-  folder: cli.File,  // holds every batch so far, and has to exist
-  date: Date,  // the business day on which the batch takes effect
-  window: BusinessDays = 5,  // how many business days after its date an entry can be reversed
-  withdrawn: BatchNumber?,  // the number of the newest batch, if it was removed before it was sent
-  ach: cli.File?,  // the bank and the company, as CSV, to save a NACHA file with the batch
-}
-
-Options is cli.Cli {
-  originals as "ORIGINALS", requests as "REQUESTS", calendar as "CALENDAR", folder as "FOLDER"
-}
 
 // The library is given what the command line names: the three files, the date, the window, and
 // whether the batch goes by ACH.
@@ -191,41 +176,6 @@ spec fn agrees_with(latest: Latest?, folder: Path, batch_count: Int) -> Bool {
   }
 }
 
-type Failure = bad_input(Text) | not_saved(Text)
-
-fn read_text(path: Path) -> Text {
-  io.read_text(path) catch e { fail Failure.bad_input(e.unquoted()) }
-}
-
-// Reads a file and parses it. A failure says which file it was.
-fn load<T: Owned, E: Shown>(path: Path, parse: fn(Str) -> T fails E) -> T {
-  text = read_text(path)
-  parse(text) catch e { fail Failure.bad_input("{path}: {e}") }
-}
-
-fn load_requests(path: Path) -> List<Request> {
-  sheet = load(path, text => sheets.read_requests(text))
-  if sheet.ends_before_amount {
-    fail Failure.bad_input(
-      "{path}: it ends just before an amount, so it may have been cut short. "
-        + "Get the whole file, or if that amount is meant to be blank, add a line break"
-    )
-  }
-
-  sheet.requests
-}
-
-fn load_calendar(path: Path, year: Int) -> Calendar {
-  sheet = load(path, text => sheets.read_calendar(text))
-  if not sheet.years.has(year) {
-    fail Failure.bad_input(
-      "{path}: no row is in {year}. Add that year's holidays, or a business day if it has none"
-    )
-  }
-
-  sheet.calendar
-}
-
 // With the slash, a missing folder is a failure, and no file is made in its place.
 fn lock_path(folder: Path) -> Path { "{folder}/" }
 
@@ -373,7 +323,7 @@ fn read_batch(folder: Path, number: Int) -> (Text, Batch) {
   claim if succeeds { Batch.from_json(result.0) == result.1 }
 
   path = batch_path(folder, number)
-  text = read_text(path)
+  text = io.read_text(path) catch e { fail Failure.bad_input(e.unquoted()) }
   batch = Batch.from_json(text) catch e { fail Failure.bad_input("{path}: {e}") }
   (text, batch)
 }
@@ -464,20 +414,9 @@ fn run(options: Options) {
 
   claim before warn_about_accounts(_) { save called }
 
-  var sender: Sender? = none
-  if options.ach is some(file) { sender = load(file.path(), text => sheets.read_sender(text)) }
+  Inputs { sender, originals, requests, window } = Inputs.load(options)
   delivery: Delivery = if sender is none { :by_hand } else { :by_ach }
-
-  originals = load(options.originals.path(), text => match delivery {
-    :by_hand => sheets.read_originals(text)
-    :by_ach => sheets.read_ach_originals(text)
-  })
-
   needed_zero = originals.needed_zero  // Read now, so the originals can be freed before the save.
-  requests = load_requests(options.requests.path())
-  days = load_calendar(options.calendar.path(), options.date.year)
-  window = Window.new(days, options.date, options.window)
-    else fail Failure.bad_input("{options.date} isn't a business day")
 
   // The lock is held until the batch is saved, so that two runs can't reverse the same money.
   folder = options.folder.path()
