@@ -1,29 +1,29 @@
-// The names in the folder of batches. A path here is relative to that folder, as in
-// 0001/batch.json.
-import ./checksum { Checksum }
+// Where things are in the folder of batches, and what the names there mean. A path that's given as
+// text is relative to that folder, as in 0001/batch.json.
 
 pub const batch_file = "batch.json"
 pub const checksum_file = "checksum.txt"
-pub const latest_file = "latest.txt"
+const latest_name = "latest.txt"
 
 pub type BatchNumber = Int where it >= 1, "must be a batch's number"
 
 pub fn batch_name(number: Int) -> Text { number.zero_pad(4) }
 
-fn batch_path(number: Int) -> Text { "{batch_name(number)}/{batch_file}" }
+pub fn batch_folder(folder: Path, number: Int) -> Path { "{folder}/{batch_name(number)}" }
 
-// What latest.txt says of the batch that was saved last. Staff and earlier releases write just the
-// number.
-pub data Latest { number: BatchNumber, checksum: Checksum? = none }
-
-pub fn latest_line(number: Int, checksum: Checksum) -> Text { "{batch_name(number)} {checksum}\n" }
-
-pub fn parse_latest(text: Str) -> Latest? {
-  (digits, rest) = text.trim().cut(' ')
-  number = try BatchNumber.of(try digits.parse_digits(10))
-  hex = rest else return Latest { number }
-  Latest { number, checksum: try Checksum.of(hex) }
+pub fn batch_path(folder: Path, number: Int) -> Path {
+  "{batch_folder(folder, number)}/{batch_file}"
 }
+
+pub fn checksum_path(folder: Path, number: Int) -> Path {
+  "{batch_folder(folder, number)}/{checksum_file}"
+}
+
+// The name has to be filled in. If it were written out here, a save would follow a link.
+pub fn latest_path(folder: Path) -> Path { "{folder}/{latest_name}" }
+
+// With the slash, a missing folder is a failure, and no file is made in its place.
+pub fn lock_path(folder: Path) -> Path { "{folder}/" }
 
 fn is_numbered(name: Str) -> Bool { name.parse_digits(10) is not none }
 
@@ -61,7 +61,7 @@ pub fn find_stray(paths: [Text], batch_count: Size) -> Text? {
   for done in 0..batch_count {
     invariant every path: Text { counted.has(path) == is_counted(path, done) }
 
-    counted.add(batch_path(done + 1))
+    counted.add("{batch_name(done + 1)}/{batch_file}")
   }
 
   next_name = batch_name(batch_count + 1)

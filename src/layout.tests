@@ -35,11 +35,3 @@ test "the numbers go on past four digits" {
   expect find_gap(List.filled_by(10_001, done => batch_name(done + 1)).sorted()) is none
   expect find_stray(["9999/batch.json", "10000/batch.json"], 10_000) is none
 }
-
-test "latest.txt reads back, and a damaged checksum isn't taken to be absent" {
-  checksum: Checksum = "0123456789abcdef".repeat(4)
-  line = latest_line(12, checksum)
-  expect parse_latest(each(line, line.replace("\n", "\r\n"))) == Latest { number: 12, checksum }
-  expect parse_latest(each("12", " 0012 \r\n")) == Latest { number: 12 }
-  expect parse_latest(each(line[..6], line[..68], line.replace("f", "g"), line + line)) is none
-}

@@ -15,7 +15,11 @@ import time { Date }
 import ./checksum { Chain, Checksum, file_text }
 import ./failure { Failure }
 import ./inputs { Inputs }
-import ./layout { BatchNumber, Latest, batch_file, batch_name, checksum_file, latest_file }
+import ./latest_file { Latest }
+import ./layout {
+  BatchNumber, batch_file, batch_folder, batch_name, batch_path, checksum_file, checksum_path,
+  latest_path, lock_path,
+}
 import ./options { Options }
 import ./reversals/ach { Delivery }
 import ./reversals/bank_file { BankFile, Place }
@@ -111,7 +115,7 @@ claim before bank_file.build(sender, batch, _, place) {
 // only if it was told that this batch was withdrawn.
 claim before save(path, _, _, _, _) {
   any cli.read<Options> returned options {
-    any read_latest(folder) returned latest {
+    any latest_file.read(folder) returned latest {
       folder == options.folder.path()
         and if latest?.number is some(number) {
           is_listed(folder, number)
@@ -125,7 +129,7 @@ claim before save(path, _, _, _, _) {
 // one.
 claim before save(path, _, _, _, _) {
   any load_history(folder, batch_count, _) returned _ {
-    path == batch_folder(folder, batch_count + 1) and any read_latest(from) returned latest {
+    path == batch_folder(folder, batch_count + 1) and any latest_file.read(from) returned latest {
       from == folder and agrees_with(latest, folder, batch_count)
     }
   }
@@ -146,7 +150,7 @@ claim before io.save(path, text, durable) {
   any load_history(folder, batch_count, _) returned _ {
     path == latest_path(folder) and durable and any save(saved, _, checksum, _, _) returned _ {
       saved == batch_folder(folder, batch_count + 1)
-        and text == layout.latest_line(batch_count + 1, checksum).bytes
+        and text == latest_file.line(batch_count + 1, checksum).bytes
     }
   }
 }
@@ -176,46 +180,12 @@ spec fn agrees_with(latest: Latest?, folder: Path, batch_count: Int) -> Bool {
   }
 }
 
-// With the slash, a missing folder is a failure, and no file is made in its place.
-fn lock_path(folder: Path) -> Path { "{folder}/" }
-
-fn latest_path(folder: Path) -> Path { "{folder}/{latest_file}" }
-
-// Returns none only if there's no such name. A link that leads to nothing can't be read.
-fn read_latest(folder: Path) -> Latest? {
-  claim if succeeds {
-    if result is none {
-      any io.exists(path) returned false { path == latest_path(folder) }
-    } else {
-      any io.read_text(path, _) returned text {
-        path == latest_path(folder) and result == layout.parse_latest(text)
-      }
-    }
-  }
-
-  path = latest_path(folder)
-  advice = "Restore it, or write the newest batch's number in it"
-  text = {
-    if not io.exists(path) { return none }
-    io.read_text(path)
-  } catch e {
-    fail Failure.bad_input("{e.unquoted()}. {advice}")
-  }
-
-  layout.parse_latest(text) else fail Failure.bad_input("{path}: holds no batch number. {advice}")
-}
-
 // Returns the count, and what latest.txt says. Fails if a batch is missing, unless it's the newest
 // and was withdrawn.
 fn count_batches(folder: Path, withdrawn: BatchNumber?) -> (Size, Latest?) {
   names = io.list_names(folder) catch e { fail Failure.bad_input(e.unquoted()) }
-  latest = read_latest(folder)
-  if latest?.number is some(number) and not names.has(batch_name(number)) and withdrawn != number {
-    fail Failure.bad_input(
-      "{latest_path(folder)} names batch {batch_name(number)}, which is missing. "
-        + "Put it back, or if it was withdrawn before it was sent, give --withdrawn {number}"
-    )
-  }
+  latest = latest_file.read(folder)
+  latest_file.refuse_missing(folder, latest, names, withdrawn)
 
   if layout.find_gap(names) is some(gap) {
     fail Failure.bad_input(
@@ -225,13 +195,7 @@ fn count_batches(folder: Path, withdrawn: BatchNumber?) -> (Size, Latest?) {
   }
 
   batch_count = layout.count_batches(names)
-  if withdrawn is some(number) and (latest?.number != number or number != batch_count + 1) {
-    fail Failure.bad_input(
-      "it's only for the batch that {latest_path(folder)} names, once that batch's folder is "
-        + "removed. Check the number, or leave the option out"
-    )
-  }
-
+  latest_file.refuse_wrong_withdrawal(folder, latest, batch_count, withdrawn)
   (batch_count, latest)
 }
 
@@ -298,14 +262,6 @@ fn History.next_place(self, date: Date) -> Place {
   }
 }
 
-fn batch_folder(folder: Path, number: Int) -> Path { "{folder}/{batch_name(number)}" }
-
-fn batch_path(folder: Path, number: Int) -> Path { "{batch_folder(folder, number)}/{batch_file}" }
-
-fn checksum_path(folder: Path, number: Int) -> Path {
-  "{batch_folder(folder, number)}/{checksum_file}"
-}
-
 spec fn was_read(batch: Batch, folder: Path, number: Int) -> Bool {
   any read_batch(from, read_number) returned (_, found) {
     from == folder and read_number == number and found == batch
@@ -358,17 +314,7 @@ fn load_history(folder: Path, batch_count: Size, latest: Latest?) -> History {
       fail Failure.bad_input("{checksum_path(folder, number)}: {problem.message}")
     }
 
-    // A withdrawn batch matches its own checksum, so only latest.txt tells it from its replacement.
-    if latest?.number == number
-        and latest?.checksum is some(last_saved)
-        and checksum != last_saved {
-      name = batch_name(number)
-      fail Failure.bad_input(
-        "batch {name} isn't the one last saved under that number, says {latest_path(folder)}. "
-          + "Put the right batch back. Only if this one was saved by a run with --withdrawn {number} "
-          + "that then crashed or failed, write just {name} in {latest_file}"
-      )
-    }
+    latest_file.refuse_swapped(folder, latest, number, checksum)
   }
 
   History { ledger: earlier, chain, dates, record_count, batches: proof_only(batches) }
@@ -461,18 +407,7 @@ fn run(options: Options) {
   if needed_zero { warn_about_accounts(options.originals.path()) }
 
   // This comes second, since a crash may leave latest.txt behind the batches but never ahead.
-  io.save(latest_path(folder), layout.latest_line(batch_count + 1, next_checksum)) catch e {
-    advice: Text = if options.withdrawn is none {
-      ""
-    } else {
-      ". It may still have the withdrawn batch's checksum, so write just {name} in it"
-    }
-
-    fail Failure.not_saved(
-      "batch {name} was saved, but its number wasn't: {e.unquoted()}. "
-        + "Keep the batch in the folder, and make sure that the next run can write {latest_file}{advice}"
-    )
-  }
+  latest_file.write(folder, batch_count + 1, next_checksum, options.withdrawn is not none)
 
   Console.print(summary(name, outcome))
   if delivery is :by_ach { Console.print(ach_summary(ach_file)) }
