@@ -11,21 +11,17 @@ import file_trees
 import io
 import json
 import system
-import time { Date }
-import ./checksum { Chain, Checksum, file_text }
+import ./checksum { Checksum, file_text }
 import ./failure { Failure }
+import ./folder_checks { read_folder }
+import ./history { agrees_with, load_history }
 import ./inputs { Inputs }
-import ./latest_file { Latest }
-import ./layout {
-  BatchNumber, batch_file, batch_folder, batch_name, batch_path, checksum_file, checksum_path,
-  latest_path, lock_path,
-}
+import ./latest_file
+import ./layout { batch_file, batch_folder, batch_name, checksum_file, latest_path, lock_path }
 import ./options { Options }
 import ./reversals/ach { Delivery }
-import ./reversals/bank_file { BankFile, Place }
-import ./reversals/batch { Batch }
+import ./reversals/bank_file { BankFile }
 import ./reversals/builder { Outcome }
-import ./reversals/ledger { Ledger }
 import ./reversals/report_file
 import ./reversals/sheets
 
@@ -63,7 +59,7 @@ claim before builder.build(_, _, _, earlier, _) {
         and (any io.list_names(listed) returned names {
           listed == folder and batch_count == layout.count_batches(names)
         })
-        and refuse_strays(folder, batch_count) returned _
+        and folder_checks.refuse_strays(folder, batch_count) returned _
     }
   }
 }
@@ -156,7 +152,7 @@ claim before io.save(path, text, durable) {
 }
 
 // It takes the lock before it looks at the folder.
-claim before count_batches(folder, _) {
+claim before read_folder(folder, _) {
   any io.lock(path, _, _) returned _ { path == lock_path(folder) }
 }
 
@@ -170,154 +166,6 @@ spec fn is_listed(folder: Path, number: Int) -> Bool {
   any io.list_names(listed) returned names {
     listed == folder and any name in names { name.bytes == zero_padded(number, 4) }
   }
-}
-
-spec fn agrees_with(latest: Latest?, folder: Path, batch_count: Int) -> Bool {
-  if latest is some(named) and named.checksum is some(checksum) and named.number <= batch_count {
-    is_text_of(checksum_path(folder, named.number), "{checksum}\n")
-  } else {
-    true
-  }
-}
-
-// Returns the count, and what latest.txt says. Fails if a batch is missing, unless it's the newest
-// and was withdrawn.
-fn count_batches(folder: Path, withdrawn: BatchNumber?) -> (Size, Latest?) {
-  names = io.list_names(folder) catch e { fail Failure.bad_input(e.unquoted()) }
-  latest = latest_file.read(folder)
-  latest_file.refuse_missing(folder, latest, names, withdrawn)
-
-  if layout.find_gap(names) is some(gap) {
-    fail Failure.bad_input(
-      "{folder}/{gap.name}: this is named like a batch, but there's no batch {gap.missing}. "
-        + "Put that batch back, or rename {gap.name} if it isn't a batch"
-    )
-  }
-
-  batch_count = layout.count_batches(names)
-  latest_file.refuse_wrong_withdrawal(folder, latest, batch_count, withdrawn)
-  (batch_count, latest)
-}
-
-// Fails if the folder seems to hold a batch that wasn't counted.
-fn refuse_strays(folder: Path, batch_count: Size) {
-  claim if succeeds {
-    any io.walk(walked) returned found {
-      walked == folder and every entry in found { not layout.is_stray(entry.name, batch_count) }
-    }
-  }
-
-  entries = io.walk(folder, enter: below => not layout.is_unfinished_save(below)) catch e {
-    fail Failure.bad_input(e.unquoted())
-  }
-
-  if layout.find_stray(entries.map(entry => entry.name), batch_count) is some(stray) {
-    fail Failure.bad_input("{folder}/{stray}: this may be a batch that was renamed or moved")
-  }
-
-  // The walk doesn't follow links, so it hasn't seen what's behind one that leads out.
-  for entry in entries {
-    if entry.stat.kind is :link and not is_within(entry.path, folder) {
-      fail Failure.bad_input(
-        "{folder}/{entry.name}: this link leads out of the folder, and may hide a batch"
-      )
-    }
-  }
-}
-
-// The runtime denies a path that leads out of FOLDER, even to ask where it leads.
-fn is_within(path: Path, folder: Path) -> Bool {
-  io.is_within(path, folder) catch e {
-    if e.reason is :denied { return false }
-    fail Failure.bad_input(e.unquoted())
-  }
-}
-
-fn read_checksum(path: Path) -> Text? {
-  io.read_text(path) catch e {
-    if e.reason is :missing { return none }
-    fail Failure.bad_input(e.unquoted())
-  }
-}
-
-// What a run keeps of the earlier batches.
-type History {
-  ledger: Ledger,
-  chain: Chain,
-  dates: List<Date>,
-  record_count: Size,
-  batches: ProofOnly<List<Batch>>,
-}
-  claim @ledger.is_for(@batches)
-  claim @dates == @batches.map(batch => batch.date)
-  claim @record_count == @batches.sum(batch => batch.records.size)
-
-fn History.next_place(self, date: Date) -> Place {
-  claim result.earlier_records == @batches.sum(batch => batch.records.size)
-  claim result.earlier_that_day == @batches.count(batch => batch.date == date)
-
-  Place {
-    earlier_records: @record_count,
-    earlier_that_day: @dates.count(each_date => each_date == date),
-  }
-}
-
-spec fn was_read(batch: Batch, folder: Path, number: Int) -> Bool {
-  any read_batch(from, read_number) returned (_, found) {
-    from == folder and read_number == number and found == batch
-  }
-}
-
-// Returns the text of a batch's file, and the batch that it holds.
-fn read_batch(folder: Path, number: Int) -> (Text, Batch) {
-  claim if succeeds {
-    any io.read_text(path, _) returned text {
-      path == batch_path(folder, number) and text == result.0
-    }
-  }
-
-  claim if succeeds { Batch.from_json(result.0) == result.1 }
-
-  path = batch_path(folder, number)
-  text = io.read_text(path) catch e { fail Failure.bad_input(e.unquoted()) }
-  batch = Batch.from_json(text) catch e { fail Failure.bad_input("{path}: {e}") }
-  (text, batch)
-}
-
-// Fails if a batch is missing, damaged or swapped, since its reversals could then be made again.
-fn load_history(folder: Path, batch_count: Size, latest: Latest?) -> History {
-  claim if succeeds { agrees_with(latest, folder, batch_count) }
-  claim if succeeds { result.batches.size == batch_count }
-  claim if succeeds {
-    every index, batch in result.batches { was_read(batch, folder, index + 1) }
-  }
-
-  var earlier = Ledger.new(), chain = Chain.new()
-  var dates = List<Date>(), record_count: Size = 0
-  spec var batches = List<Batch>()
-  for done in 0..batch_count {
-    invariant batches.size == done and earlier.is_for(batches)
-    invariant agrees_with(latest, folder, done)
-
-    number = done + 1
-    (text, batch) = read_batch(folder, number)
-    earlier = earlier.with_batch(batch) catch e {
-      fail Failure.bad_input("{batch_path(folder, number)}: {e}")
-    }
-
-    dates.push(batch.date)
-    record_count += batch.records.size
-    spec batches = batches + [batch]
-
-    saved_text = read_checksum(checksum_path(folder, number))
-    checksum = chain.add(text, saved_text) catch problem {
-      fail Failure.bad_input("{checksum_path(folder, number)}: {problem.message}")
-    }
-
-    latest_file.refuse_swapped(folder, latest, number, checksum)
-  }
-
-  History { ledger: earlier, chain, dates, record_count, batches: proof_only(batches) }
 }
 
 // The batch's files appear together or not at all, and never replace an earlier one's.
@@ -367,19 +215,8 @@ fn run(options: Options) {
   // The lock is held until the batch is saved, so that two runs can't reverse the same money.
   folder = options.folder.path()
   _lock = io.lock(lock_path(folder)) catch e { fail Failure.bad_input(e.unquoted()) }
-  (batch_count, latest) = count_batches(folder, options.withdrawn) catch :bad_input(message) {
-    number = options.withdrawn else fail Failure.bad_input(message)
-    fail Failure.bad_input("--withdrawn {number} isn't allowed: {message}")
-  }
-
-  history = load_history(folder, batch_count, latest)
-  refuse_strays(folder, batch_count)
-  if history.dates.last() is some(newest) and options.date < newest {
-    fail Failure.bad_input(
-      "--date {options.date} is before {newest}, the date of batch {batch_name(batch_count)}. "
-        + "Give that date or a later one"
-    )
-  }
+  history = read_folder(folder, options.withdrawn)
+  history.refuse_earlier_date(options.date)
 
   outcome = builder.build(originals, requests, window, history.ledger, delivery) catch e {
     fail Failure.bad_input("{e}")
@@ -393,11 +230,12 @@ fn run(options: Options) {
     }
   }
 
-  name = batch_name(batch_count + 1)
+  number = history.next_number()
+  name = batch_name(number)
   batch_json = outcome.batch.to_json() + "\n"
   next_checksum = history.chain.next_checksum(batch_json)
   report = report_file.text(outcome.rejections)
-  path = batch_folder(folder, batch_count + 1)
+  path = batch_folder(folder, number)
   save(path, batch_json, next_checksum, report, ach_file) catch e {
     if needed_zero and is_left_by(e, path) { warn_about_accounts(options.originals.path()) }
     fail Failure.not_saved("saving batch {name}: {e}")
@@ -407,7 +245,7 @@ fn run(options: Options) {
   if needed_zero { warn_about_accounts(options.originals.path()) }
 
   // This comes second, since a crash may leave latest.txt behind the batches but never ahead.
-  latest_file.write(folder, batch_count + 1, next_checksum, options.withdrawn is not none)
+  latest_file.write(folder, number, next_checksum, options.withdrawn is not none)
 
   Console.print(summary(name, outcome))
   if delivery is :by_ach { Console.print(ach_summary(ach_file)) }
