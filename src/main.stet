@@ -1,173 +1,47 @@
-// The command. It reads the files, has the library build a batch, and saves that with its report.
-//
-// Each batch gets a numbered folder inside FOLDER, and is read again by every later run, which is
-// how a reversal is never sent twice. The newest batch's number and checksum are also kept in
-// latest.txt, so that a run can tell if that batch is lost, or another is in its place.
+// The command. It reads the files, has the library build a batch, and saves that in the next
+// numbered folder inside FOLDER.
 must be proved
 
 import cli
 import io
-import json
 import system
+import ./claims
 import ./draft { Draft }
 import ./failure { Failure }
 import ./folder_checks { read_folder }
-import ./history { agrees_with, load_history }
 import ./inputs { Inputs }
 import ./latest_file
-import ./layout { batch_folder, latest_path, lock_path }
+import ./layout { lock_path }
 import ./options { Options }
 import ./reversals/bank_file
 import ./reversals/builder
-import ./reversals/report_file
-import ./reversals/sheets
 import ./saving
 
-// The library is given what the command line names: the three files, the date, the window, and
-// whether the batch goes by ACH.
+// Claims about the whole program have to be in this file, and claims.stet spells each one out.
+//
+// The library is given the right things.
+claim before read_folder(folder, _) { claims.is_locked(folder) }
+
 claim before builder.build(originals, requests, window, _, delivery) {
-  any cli.read<Options> returned options {
-    window.batch_date == options.date
-      and window.length == options.window
-      and (delivery is :by_ach) == (options.ach is not none)
-      and (if delivery is :by_ach {
-        any sheets.read_ach_originals(text) returned found {
-          identical(found, originals) and is_text_of(options.originals.path(), text)
-        }
-      } else {
-        any sheets.read_originals(text) returned found {
-          identical(found, originals) and is_text_of(options.originals.path(), text)
-        }
-      })
-      and (any sheets.read_requests(text) returned found {
-        found.requests == requests and is_text_of(options.requests.path(), text)
-      })
-      and (any sheets.read_calendar(text) returned found {
-        identical(found.calendar, window.calendar) and is_text_of(options.calendar.path(), text)
-      })
-  }
+  claims.are_the_named_inputs(originals, requests, window, delivery)
 }
 
-// Its ledger is that of all the numbered batches in FOLDER, which holds no stray.
-claim before builder.build(_, _, _, earlier, _) {
-  any cli.read<Options> returned options {
-    any load_history(folder, batch_count, _) returned history {
-      folder == options.folder.path()
-        and identical(earlier, history.ledger)
-        and (any io.list_names(listed) returned names {
-          listed == folder and batch_count == layout.count_batches(names)
-        })
-        and folder_checks.refuse_strays(folder, batch_count) returned _
-    }
-  }
-}
+claim before builder.build(_, _, _, earlier, _) { claims.is_the_whole_history(earlier) }
 
-// A run saves one batch, the one that the library built, under the next number in that folder.
-claim before saving.save_files(path, draft) {
-  not saving.save_files called
-    and (any load_history(folder, batch_count, _) returned _ {
-      path == batch_folder(folder, batch_count + 1)
-    })
-    and any builder.build returned outcome {
-      json.means(draft.batch_json, outcome.batch)
-        and draft.report == report_file.text(outcome.rejections)
-    }
-}
-
-// With --ach, records are never saved without their bank file. Otherwise there's no such file.
-claim before saving.save_files(_, draft) {
-  any cli.read<Options> returned options {
-    any builder.build(originals, _, _, _, _) returned outcome {
-      json.means(draft.batch_json, outcome.batch)
-        and (draft.ach_file is none) == (options.ach is none or outcome.batch.records.is_empty())
-        and if draft.ach_file is not none {
-          any bank_file.build(_, batch, same_originals, _) returned built {
-            built == draft.ach_file
-              and batch == outcome.batch
-              and identical(same_originals, originals)
-          }
-        }
-    }
-  }
-}
-
-// The bank file is from the sender that --ach names, and takes its place after every earlier batch.
 claim before bank_file.build(sender, batch, _, place) {
-  any cli.read<Options> returned options {
-    (any sheets.read_sender(text) returned found {
-      found == sender and options.ach is some(file) and is_text_of(file.path(), text)
-    })
-      and any load_history(folder, batch_count, _) returned history {
-        folder == options.folder.path()
-          and (any io.list_names(listed) returned names {
-            listed == folder and batch_count == layout.count_batches(names)
-          })
-          and place.earlier_records == history.batches.sum(earlier => earlier.records.size)
-          and place.earlier_that_day == history.batches.count(earlier => earlier.date == batch.date)
-      }
-  }
+  claims.is_the_senders_next_file(sender, batch, place)
 }
 
-// If latest.txt names a batch that isn't in the folder, a run can only save one in its place, and
-// only if it was told that this batch was withdrawn.
-claim before saving.save_files(path, _) {
-  any cli.read<Options> returned options {
-    any latest_file.read(folder) returned latest {
-      folder == options.folder.path()
-        and if latest?.number is some(number) {
-          is_listed(folder, number)
-            or (options.withdrawn == number and path == batch_folder(folder, number))
-        }
-    }
-  }
-}
+// What it built is saved, in the right place.
+claim before saving.save_files(path, draft) { claims.is_the_one_batch_built(path, draft) }
+claim before saving.save_files(_, draft) { claims.has_its_bank_file(draft) }
+claim before saving.save_files(path, _) { claims.follows_no_missing_batch(path) }
+claim before saving.save_files(path, _) { claims.follows_no_swapped_batch(path) }
+claim before saving.save_files(path, draft) { claims.is_in_date_order(path, draft) }
 
-// If latest.txt has a checksum, a run only follows the batch that it names if that has the same
-// one.
-claim before saving.save_files(path, _) {
-  any load_history(folder, batch_count, _) returned _ {
-    path == batch_folder(folder, batch_count + 1) and any latest_file.read(from) returned latest {
-      from == folder and agrees_with(latest, folder, batch_count)
-    }
-  }
-}
-
-// A batch is never dated before the one that it follows.
-claim before saving.save_files(path, draft) {
-  any load_history(folder, batch_count, _) returned history {
-    path == batch_folder(folder, batch_count + 1) and any builder.build returned outcome {
-      json.means(draft.batch_json, outcome.batch)
-        and if history.batches.last() is some(newest) { newest.date <= outcome.batch.date }
-    }
-  }
-}
-
-// The only other file that's written is latest.txt. It gets a saved batch's number and checksum.
-claim before io.save(path, text, durable) {
-  any load_history(folder, batch_count, _) returned _ {
-    path == latest_path(folder) and durable and any saving.save_files(saved, draft) returned _ {
-      saved == batch_folder(folder, batch_count + 1)
-        and text == latest_file.line(batch_count + 1, draft.checksum).bytes
-    }
-  }
-}
-
-// It takes the lock before it looks at the folder.
-claim before read_folder(folder, _) {
-  any io.lock(path, _, _) returned _ { path == lock_path(folder) }
-}
-
+// Nothing else is written but latest.txt.
+claim before io.save(path, text, durable) { claims.records_the_saved_batch(path, text, durable) }
 claim never uses files except [files.read, io.lock, io.save, saving.save_files]
-
-spec fn is_text_of(path: Path, text: Str) -> Bool {
-  any io.read_text(from, _) returned contents { from == path and contents == text }
-}
-
-spec fn is_listed(folder: Path, number: Int) -> Bool {
-  any io.list_names(listed) returned names {
-    listed == folder and any name in names { name.bytes == zero_padded(number, 4) }
-  }
-}
 
 fn run(options: Options) {
   claim if succeeds { saving.save_files returned _ and io.save returned _ }
