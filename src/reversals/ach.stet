@@ -22,14 +22,12 @@ pub const max_cents = 9_999_999_999
 
 pub fn is_printable(text: Str) -> Bool { text.bytes.all(byte => ' ' <= byte <= '~') }
 
-fn is_digits(text: Str, count: Int) -> Bool {
-  text.size == count and text.bytes.all(byte => byte.is_digit())
-}
+fn is_digits(text: Str) -> Bool { text.bytes.all(byte => byte.is_digit()) }
 
-pub fn is_trace(text: Str) -> Bool { is_digits(text, 15) }
+pub fn is_trace(text: Str) -> Bool { text.size == 15 and is_digits(text) }
 
 pub fn is_routing(text: Str) -> Bool {
-  if not is_digits(text, 9) { return false }
+  if text.size != 9 or not is_digits(text) { return false }
   var sum = 0
   for at, weight in [3, 7, 1, 3, 7, 1, 3, 7, 1] { sum += weight * Int(text[at] - '0') }
   sum % 10 == 0
@@ -56,19 +54,20 @@ pub data Sender {
 
 pub Sender is Csv
 
-// The rules for an entry, as claims state them.
-pub spec fn are_printable(bytes: [u8]) -> Bool {
+// These are the claims' own statements of the functions that they're named for, and never call
+// them.
+pub spec fn is_printable_spec(bytes: [u8]) -> Bool {
   every byte in bytes { 32 <= byte <= 126 }
 }
 
-pub spec fn are_digits(bytes: [u8]) -> Bool {
+pub spec fn is_digits_spec(bytes: [u8]) -> Bool {
   every byte in bytes { '0' <= byte <= '9' }
 }
 
-pub spec fn is_valid_trace(trace: [u8]) -> Bool { trace.size == 15 and are_digits(trace) }
+pub spec fn is_trace_spec(trace: [u8]) -> Bool { trace.size == 15 and is_digits_spec(trace) }
 
-pub spec fn is_valid_routing(routing: [u8]) -> Bool {
-  if routing.size != 9 or not are_digits(routing) { return false }
+pub spec fn is_routing_spec(routing: [u8]) -> Bool {
+  if routing.size != 9 or not is_digits_spec(routing) { return false }
   digits = routing.map(byte => byte - 48)
   threes = digits[0] + digits[3] + digits[6]
   sevens = digits[1] + digits[4] + digits[7]
@@ -76,7 +75,7 @@ pub spec fn is_valid_routing(routing: [u8]) -> Bool {
   (3 * threes + 7 * sevens + ones) % 10 == 0
 }
 
-pub spec fn is_valid_account(account: [u8]) -> Bool {
+pub spec fn is_account_spec(account: [u8]) -> Bool {
   account.size <= 17
     and every byte in account { byte is 'A'..='Z' | 'a'..='z' | '0'..='9' | '-' | ' ' }
 }

@@ -113,7 +113,7 @@ fn entry_for(record: Reversal, originals: Originals, sequence: Natural) -> Entry
       and ach.is_routing(record.routing)
       and ach.is_account(record.account)
       and record.amount.units <= ach.max_cents {
-    prove ach.is_valid_routing(record.routing)
+    prove ach.is_routing_spec(record.routing)
     return Entry { record, account_type, class, sequence }
   }
 

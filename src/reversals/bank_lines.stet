@@ -1,11 +1,11 @@
 // The layout of each kind of line in a bank file.
 import time { Date }
 import unicode
-import ./ach { AccountType, EntryClass, Sender, are_digits, are_printable }
+import ./ach { AccountType, EntryClass, Sender, is_digits_spec, is_printable_spec }
 import ./entries { Direction, Reversal }
 
 pub type Line { pub readonly text: Text }
-  claim @text.size == 94 and are_printable(@text)
+  claim @text.size == 94 and is_printable_spec(@text)
 
 // Something doesn't fit its field. The number is never cut or wrapped to make it fit.
 pub table Overflow | message: LogLine {
@@ -40,7 +40,7 @@ pub spec fn Line.has_number(self, from: Int, to: Int, number: Int) -> Bool {
 }
 
 spec fn spells(field: [u8], number: Int) -> Bool {
-  are_digits(field) and value_of_digits(field, 10) == number
+  is_digits_spec(field) and value_of_digits(field, 10) == number
 }
 
 pub spec fn Line.sequence(self) -> Int { value_of_digits(@text.bytes[87..], 10) }
@@ -75,9 +75,9 @@ pub spec fn Line.has_sums(self, at: Int, hash: Int, debits: Int, credits: Int) -
 }
 
 pub spec fn fits(record: Reversal) -> Bool {
-  ach.is_valid_trace(record.trace)
-    and ach.is_valid_routing(record.routing)
-    and ach.is_valid_account(record.account)
+  ach.is_trace_spec(record.trace)
+    and ach.is_routing_spec(record.routing)
+    and ach.is_account_spec(record.account)
     and record.amount.units <= 99_999_999_99
 }
 
@@ -171,7 +171,7 @@ table code(direction: Direction, account_type: AccountType) -> Str {
 fn sums(totals: Totals) -> Text {
   claim if succeeds {
     result.size == 34
-      and are_printable(result)
+      and is_printable_spec(result)
       and spells(result.bytes[..10], totals.hash)
       and spells(result.bytes[10..22], totals.debits)
       and spells(result.bytes[22..], totals.credits)
@@ -189,34 +189,34 @@ fn digits(number: Natural, width: Size, overflow: Overflow) -> Text {
 }
 
 fn padded(text: Str, width: Size) -> Text {
-  proved require text.size <= width and are_printable(text)
-  claim result.size == width and are_printable(result)
+  proved require text.size <= width and is_printable_spec(text)
+  claim result.size == width and is_printable_spec(result)
   claim result.bytes == text.bytes + repeated_byte(' ', width - text.size)
 
   text + " ".repeat(width - text.size)
 }
 
 fn blank(width: Size) -> Text {
-  claim result.size == width and are_printable(result)
+  claim result.size == width and is_printable_spec(result)
 
   padded("", width)
 }
 
 fn prefix(sender: Sender) -> Str {
-  claim result.size == 8 and are_printable(result)
+  claim result.size == 8 and is_printable_spec(result)
 
   sender.bank_routing[..8]
 }
 
 fn short_date(date: Date) -> Text {
-  claim result.size == 6 and are_digits(result)
+  claim result.size == 6 and is_digits_spec(result)
 
   "{date.year.floor_mod(100).zero_pad(2)}{date.month.zero_pad(2)}{date.day.zero_pad(2)}"
 }
 
 // Returns as much of a name as fits, in printable ASCII.
 fn plain_name(name: Str) -> Text {
-  claim result.size <= 22 and are_printable(result)
+  claim result.size <= 22 and is_printable_spec(result)
 
   var plain = ""
   for char in unicode.nfd(name).chars {

@@ -2,7 +2,7 @@
 import ./ach { Delivery }
 import ./batch { Batch, cents }
 import ./calendar { Window }
-import ./entries { Direction, Original, Request, Reversal, in_full }
+import ./entries { Direction, Original, Request, Reversal, restore_zero_spec }
 import ./ledger { Ledger, are_new, is_carried_out_in, reversed, reversed_by, reversed_in }
 import ./pairing { Originals }
 import ./review { Reason, carries_out, is_first_reason }
@@ -192,7 +192,7 @@ spec fn are_justified(
       window,
       delivery,
       is_used(rejection.request.id, earlier, records),
-      total_reversed(in_full(rejection.request.trace), earlier, records),
+      total_reversed(restore_zero_spec(rejection.request.trace), earlier, records),
     )
   }
 }
@@ -245,7 +245,7 @@ spec fn is_due(
   delivery: Delivery,
 ) -> Bool {
   is_repeat = is_used(request.id, earlier, records)
-  cents_reversed = total_reversed(in_full(request.trace), earlier, records)
+  cents_reversed = total_reversed(restore_zero_spec(request.trace), earlier, records)
   is_first_reason(reason, request, originals, window, delivery, is_repeat, cents_reversed)
 }
 

@@ -31,28 +31,29 @@ fn is_all_visible(text: Str) -> Bool {
 
 // A trace number has 15 digits, but a spreadsheet drops the first if it's 0.
 pub fn has_lost_zero(trace: Str) -> Bool {
-  claim result == lacks_zero(trace)
+  claim result == has_lost_zero_spec(trace)
 
   trace.size == 14 and trace[0] != '0' and trace.bytes.all(byte => byte.is_digit())
 }
 
 pub fn restore_zero(trace: Trace) -> Trace {
-  claim result == in_full(trace)
+  claim result == restore_zero_spec(trace)
 
   if has_lost_zero(trace) { "0{trace}" } else { trace }
 }
 
-// The same two rules, as claims state them.
-pub spec fn lacks_zero(trace: [u8]) -> Bool {
-  trace.size == 14 and '1' <= trace[0] <= '9' and ach.are_digits(trace)
+// A name that ends in _spec is the claims' own statement of the function that it's named for. The
+// two are kept apart, so that one slip can't change both.
+pub spec fn has_lost_zero_spec(trace: [u8]) -> Bool {
+  trace.size == 14 and '1' <= trace[0] <= '9' and ach.is_digits_spec(trace)
 }
 
-pub spec fn in_full(trace: Str) -> Text {
+pub spec fn restore_zero_spec(trace: Str) -> Text {
   // Either nothing changes, or one zero in front makes it 15 digits.
-  claim result == trace or (ach.is_valid_trace(result) and result.bytes == ['0'] + trace.bytes)
-  claim not lacks_zero(result)
+  claim result == trace or (ach.is_trace_spec(result) and result.bytes == ['0'] + trace.bytes)
+  claim not has_lost_zero_spec(result)
 
-  if lacks_zero(trace) { "0{trace}" } else { trace }
+  if has_lost_zero_spec(trace) { "0{trace}" } else { trace }
 }
 
 pub type Direction = debit | credit

@@ -1,7 +1,7 @@
 // Remembers what has been reversed, in this batch and in earlier ones.
 import maps
 import ./batch { Batch }
-import ./entries { RequestId, Reversal, Trace, has_lost_zero, in_full, restore_zero }
+import ./entries { RequestId, Reversal, Trace, has_lost_zero, restore_zero_spec, restore_zero }
 
 pub type Ledger {
   pub readonly reversals: Map<Text, Reversal> = Map(),  // The key is the request's id.
@@ -22,7 +22,7 @@ pub spec fn reversed_by(records: [Reversal], trace: Str) -> Int {
 }
 
 spec fn share(reversal: Reversal, trace: Str) -> Int {
-  if in_full(reversal.trace) == trace { reversal.amount.units } else { 0 }
+  if restore_zero_spec(reversal.trace) == trace { reversal.amount.units } else { 0 }
 }
 
 // The same, for a list of batches.

@@ -1,5 +1,7 @@
 // Finds the one original that a trace number refers to.
-import ./entries { Original, Trace, has_lost_zero, in_full, lacks_zero, restore_zero }
+import ./entries {
+  Original, Trace, has_lost_zero, restore_zero_spec, has_lost_zero_spec, restore_zero,
+}
 
 pub type Match = missing | one(Original) | several
 
@@ -12,7 +14,7 @@ pub type Originals {
   places: Map<Text, Place>,
 }
   claim every trace: Text { is_place(@places.get(trace), @all, trace) }
-  claim every original in @all { not lacks_zero(original.trace) }
+  claim every original in @all { not has_lost_zero_spec(original.trace) }
 
 pub spec fn occurrences(originals: [Original], trace: Str) -> Int {
   originals.count(original => original.trace == trace)
@@ -31,7 +33,7 @@ spec fn is_place(place: Place?, originals: [Original], trace: Str) -> Bool {
 // These are the given originals, each with its trace number in full and nothing else changed.
 pub spec fn are_restored(originals: [Original], given: [Original]) -> Bool {
   originals.size == given.size and every index, original in originals {
-    original.trace == in_full(given[index].trace)
+    original.trace == restore_zero_spec(given[index].trace)
       and Original { ..original, trace: given[index].trace } == given[index]
   }
 }
@@ -39,7 +41,7 @@ pub spec fn are_restored(originals: [Original], given: [Original]) -> Bool {
 // Puts back the zero of any trace number that has lost it.
 pub fn Originals.new(take all: List<Original>) -> Originals {
   claim are_restored(result.all, old all)
-  claim result.needed_zero == (old all).any(original => lacks_zero(original.trace))
+  claim result.needed_zero == (old all).any(original => has_lost_zero_spec(original.trace))
 
   var places = Map<Text, Place>(), needed_zero = false
   for index, edit original in all {
@@ -59,12 +61,12 @@ pub fn Originals.new(take all: List<Original>) -> Originals {
 }
 
 pub fn Originals.find(self, trace: Trace) -> Match {
-  claim (result is :missing) == (occurrences(@all, in_full(trace)) == 0)
-  claim (result is :several) == (occurrences(@all, in_full(trace)) > 1)
-  claim if result is :one(found) { @all.has(found) and found.trace == in_full(trace) }
+  claim (result is :missing) == (occurrences(@all, restore_zero_spec(trace)) == 0)
+  claim (result is :several) == (occurrences(@all, restore_zero_spec(trace)) > 1)
+  claim if result is :one(found) { @all.has(found) and found.trace == restore_zero_spec(trace) }
   claim if result is :one(found) {
     every original in @all {
-      if original.trace == in_full(trace) { original == found }
+      if original.trace == restore_zero_spec(trace) { original == found }
     }
   }
 

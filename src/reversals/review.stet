@@ -1,7 +1,7 @@
 // Decides whether one request may be carried out.
 import ./ach { Delivery }
 import ./calendar { Window }
-import ./entries { Amount, Original, Request, Reversal, in_full }
+import ./entries { Amount, Original, Request, Reversal, restore_zero_spec }
 import ./ledger { Ledger, reversed }
 import ./pairing { Originals, occurrences }
 
@@ -39,7 +39,7 @@ pub spec fn carries_out(
   window: Window,
 ) -> Bool {
   record.request == request.id
-    and record.trace == in_full(request.trace)
+    and record.trace == restore_zero_spec(request.trace)
     and occurrences(originals, record.trace) == 1
     and record.original_date.day_number() <= window.batch_date.day_number()
     and age(record.original_date.day_number(), window) <= window.length
@@ -67,10 +67,10 @@ pub spec fn Reason.applies(
 ) -> Bool {
   match self {
     :repeated_request => is_repeat
-    :no_original => occurrences(originals, in_full(request.trace)) == 0
-    :several_originals => occurrences(originals, in_full(request.trace)) > 1
+    :no_original => occurrences(originals, restore_zero_spec(request.trace)) == 0
+    :several_originals => occurrences(originals, restore_zero_spec(request.trace)) > 1
     else => any original in originals {
-      original.trace == in_full(request.trace)
+      original.trace == restore_zero_spec(request.trace)
         and @applies_to(original, cents_asked(request, original), window, delivery, cents_reversed)
     }
   }
@@ -91,10 +91,10 @@ spec fn Reason.applies_to(
     :larger_than_original => asked > original.amount.units
     :fully_reversed => cents_reversed >= original.amount.units
     :larger_than_remainder => cents_reversed + asked > original.amount.units
-    :bad_trace => delivery is :by_ach and not ach.is_valid_trace(original.trace)
-    :bad_routing => delivery is :by_ach and not ach.is_valid_routing(original.routing)
+    :bad_trace => delivery is :by_ach and not ach.is_trace_spec(original.trace)
+    :bad_routing => delivery is :by_ach and not ach.is_routing_spec(original.routing)
     :bad_account => delivery is :by_ach
-      and (not ach.is_valid_account(original.account) or original.account_type is none)
+      and (not ach.is_account_spec(original.account) or original.account_type is none)
     :bad_class => delivery is :by_ach and original.class is none
     :amount_too_large => delivery is :by_ach and asked > 99_999_999_99
     :repeated_request | :no_original | :several_originals => false
@@ -129,7 +129,7 @@ pub fn review(
   delivery: Delivery = :by_hand,
 ) -> Verdict {
   spec is_repeat = ledger.reversals.has(request.id)
-  spec so_far = reversed(ledger.reversals, in_full(request.trace))
+  spec so_far = reversed(ledger.reversals, restore_zero_spec(request.trace))
 
   claim if result is :accepted(record) {
     not is_repeat and carries_out(record, request, originals.all, window)
@@ -211,9 +211,9 @@ pub proof fn lost_zeros_change_no_verdict(
 
   whole = Originals.new(originals)
   restored = Originals.new(mangled_originals)
-  prove in_full(mangled_request.trace) == in_full(request.trace)
+  prove restore_zero_spec(mangled_request.trace) == restore_zero_spec(request.trace)
   prove every index, mangled in mangled_originals {
-    in_full(mangled.trace) == in_full(originals[index].trace)
+    restore_zero_spec(mangled.trace) == restore_zero_spec(originals[index].trace)
   }
 
   prove restored.all == whole.all
@@ -222,5 +222,5 @@ pub proof fn lost_zeros_change_no_verdict(
 // A spreadsheet leaves the trace number alone, or it's 15 digits and loses its only leading zero.
 spec fn may_become(trace: [u8], mangled: [u8]) -> Bool {
   mangled == trace
-    or (ach.is_valid_trace(trace) and trace[0] == '0' and trace[1] != '0' and mangled == trace[1..])
+    or (ach.is_trace_spec(trace) and trace[0] == '0' and trace[1] != '0' and mangled == trace[1..])
 }
