@@ -10,7 +10,7 @@ import ./latest_file
 import ./layout { batch_folder, latest_path, lock_path }
 import ./options { Options }
 import ./reversals/ach { Delivery, Sender }
-import ./reversals/bank_file { Place }
+import ./reversals/bank_file { EarlierCounts }
 import ./reversals/batch { Batch }
 import ./reversals/builder
 import ./reversals/calendar { Window }
@@ -95,7 +95,7 @@ pub spec fn has_its_bank_file(draft: Draft) -> Bool {
 }
 
 // The bank file is from the sender that --ach names, and takes its place after every earlier batch.
-pub spec fn is_the_senders_next_file(sender: Sender, batch: Batch, place: Place) -> Bool {
+pub spec fn is_the_senders_next_file(sender: Sender, batch: Batch, counts: EarlierCounts) -> Bool {
   any cli.read<Options> returned options {
     (any sheets.read_sender(text) returned found {
       found == sender and options.ach is some(file) and is_text_of(file.path(), text)
@@ -105,8 +105,9 @@ pub spec fn is_the_senders_next_file(sender: Sender, batch: Batch, place: Place)
           and (any io.list_names(listed) returned names {
             listed == folder and batch_count == layout.count_batches(names)
           })
-          and place.earlier_records == history.batches.sum(earlier => earlier.records.size)
-          and place.earlier_that_day == history.batches.count(earlier => earlier.date == batch.date)
+          and counts.earlier_records == history.batches.sum(earlier => earlier.records.size)
+          and counts.earlier_that_day
+            == history.batches.count(earlier => earlier.date == batch.date)
       }
   }
 }

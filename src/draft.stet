@@ -32,8 +32,8 @@ pub fn Draft.new(take inputs: Inputs, history: History) -> Draft {
   number = history.next_number()
   var summary: List<Text> = [batch_summary(number, outcome)], ach_file: BankFile? = none
   if sender is some(company) {
-    place = history.next_place(window.batch_date)
-    ach_file = bank_file.build(company, outcome.batch, originals, place) catch e {
+    counts = history.earlier_counts(window.batch_date)
+    ach_file = bank_file.build(company, outcome.batch, originals, counts) catch e {
       fail Failure.bad_input("{e}")
     }
 

@@ -6,7 +6,7 @@ import ./checksum { Chain }
 import ./failure { Failure }
 import ./latest_file { Latest }
 import ./layout { batch_name, batch_path, checksum_path }
-import ./reversals/bank_file { Place }
+import ./reversals/bank_file { EarlierCounts }
 import ./reversals/batch { Batch }
 import ./reversals/ledger { Ledger }
 
@@ -23,11 +23,11 @@ pub type History {
 
 pub fn History.next_number(self) -> Int { @dates.size + 1 }
 
-pub fn History.next_place(self, date: Date) -> Place {
+pub fn History.earlier_counts(self, date: Date) -> EarlierCounts {
   claim result.earlier_records == @batches.sum(batch => batch.records.size)
   claim result.earlier_that_day == @batches.count(batch => batch.date == date)
 
-  Place {
+  EarlierCounts {
     earlier_records: @record_count,
     earlier_that_day: @dates.count(each_date => each_date == date),
   }

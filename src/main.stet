@@ -28,8 +28,8 @@ claim before builder.build(originals, requests, window, _, delivery) {
 
 claim before builder.build(_, _, _, earlier, _) { claims.is_the_whole_history(earlier) }
 
-claim before bank_file.build(sender, batch, _, place) {
-  claims.is_the_senders_next_file(sender, batch, place)
+claim before bank_file.build(sender, batch, _, counts) {
+  claims.is_the_senders_next_file(sender, batch, counts)
 }
 
 // What it built is saved, in the right place.

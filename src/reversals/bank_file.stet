@@ -9,7 +9,7 @@ import ./entries { Direction, Original, RequestId, Reversal }
 import ./pairing { Originals }
 
 // What came before a batch. A bank refuses a file that repeats a sequence or a day's modifier.
-pub data Place { earlier_records: Size, earlier_that_day: Size }
+pub data EarlierCounts { earlier_records: Size, earlier_that_day: Size }
 
 // The records of one class.
 pub data Section { header: Line, entries: List<Line>, control: Line }
@@ -34,8 +34,13 @@ UnfitRecord is Shown {
 const block_lines = 10
 
 // Returns none if the batch has no records.
-pub fn build(sender: Sender, batch: Batch, originals: Originals, place: Place) -> BankFile? {
-  spec first = place.earlier_records + 1
+pub fn build(
+  sender: Sender,
+  batch: Batch,
+  originals: Originals,
+  counts: EarlierCounts,
+) -> BankFile? {
+  spec first = counts.earlier_records + 1
 
   claim if succeeds { (result is none) == batch.records.is_empty() }
 
@@ -75,16 +80,16 @@ pub fn build(sender: Sender, batch: Batch, originals: Originals, place: Place) -
   }
 
   claim if succeeds and result is some(file) {
-    file.modifier == bank_lines.modifier(place.earlier_that_day)
+    file.modifier == bank_lines.modifier(counts.earlier_that_day)
       and file.header.text[33] == Int(file.modifier)
       and file.first_sequence == first
       and file.last_sequence == first + batch.records.size - 1
   }
 
   if batch.records.is_empty() { return none }
-  modifier = bank_lines.modifier(place.earlier_that_day)
+  modifier = bank_lines.modifier(counts.earlier_that_day)
 
-  first_sequence = place.earlier_records + 1
+  first_sequence = counts.earlier_records + 1
   var all = List<Entry>()
   for at, record in batch.records {
     invariant are_entries_for(all, batch.records[..at], first, originals.all)
@@ -98,7 +103,7 @@ pub fn build(sender: Sender, batch: Batch, originals: Originals, place: Place) -
   blocks = line_count(sections).ceil_div(block_lines)
   control = bank_lines.file_control(sections.size, blocks, totals)
   header = bank_lines.file_header(sender, batch.date, modifier)
-  last_sequence = place.earlier_records + all.size
+  last_sequence = counts.earlier_records + all.size
   BankFile { header, sections, control, modifier, first_sequence, last_sequence, hash: totals.hash }
 }
 

@@ -2,12 +2,12 @@ import ./bank_lines { Overflow }
 import ./entries { Amount, Original }
 import ./samples { ach_original, acme, january }
 
-const first_place = Place { earlier_records: 0, earlier_that_day: 0 }
+const none_earlier = EarlierCounts { earlier_records: 0, earlier_that_day: 0 }
 
 // Returns the lines of the file that reverses each of these in full.
-fn lines_for(originals: [Original], place: Place = first_place) -> List<Text> {
+fn lines_for(originals: [Original], counts: EarlierCounts = none_earlier) -> List<Text> {
   batch = Batch.new(january(7), originals.map(one => one.reversal("R{one.trace}", one.amount)))
-  file = build(acme(), batch, Originals.new(originals), place) else return []
+  file = build(acme(), batch, Originals.new(originals), counts) else return []
   file.text().lines().map(line => "{line}")
 }
 
@@ -21,7 +21,7 @@ test "the sections are in alphabetical order, and each record keeps its place as
     Original { ..ach_original(2, 2, :credit), class: :ccd },
     Original { ..ach_original(3, 4), class: :web, routing: "021000021" },
   ]
-  lines = lines_for(originals, Place { earlier_records: 40, earlier_that_day: 2 })
+  lines = lines_for(originals, EarlierCounts { earlier_records: 40, earlier_that_day: 2 })
   expect lines.map(line => line[..1]).join("") == "1568566899"
   expect lines[0][33] == 'C'
   expect [1, 4].map(at => lines[at][50..53] + lines[at][87..]) == ["CCD0000001", "WEB0000002"]
@@ -44,15 +44,18 @@ test "a hash keeps the last ten digits of its sum" {
 }
 
 test "a batch with no records has no file, and needs no modifier or sequence" {
-  expect lines_for([], Place { earlier_records: 10_000_000, earlier_that_day: 36 }) == []
+  expect lines_for([], EarlierCounts { earlier_records: 10_000_000, earlier_that_day: 36 }) == []
 }
 
 test "the last modifier and the last sequence can be used, and no more" {
-  last = Place { earlier_records: 9_999_997, earlier_that_day: 35 }
+  last = EarlierCounts { earlier_records: 9_999_997, earlier_that_day: 35 }
   lines = lines_for(several(2), last)
   expect lines[0][33] == '9' and lines[3].ends_with("9999999")
   expect lines_for(several(3), last) fails Overflow.sequence
-  expect lines_for(several(1), Place { ..last, earlier_that_day: 36 }) fails Overflow.modifier
+  expect lines_for(several(1), EarlierCounts {
+    ..last,
+    earlier_that_day: 36,
+  }) fails Overflow.modifier
 }
 
 test "a total may fill its field, and is refused beyond that even if each section's fits" {

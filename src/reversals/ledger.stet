@@ -21,13 +21,14 @@ pub spec fn reversed_by(records: [Reversal], trace: Str) -> Int {
   records.sum(record => share(record, trace))
 }
 
-spec fn share(reversal: Reversal, trace: Str) -> Int {
-  if restore_zero_spec(reversal.trace) == trace { reversal.amount.units } else { 0 }
-}
-
 // The same, for a list of batches.
 pub spec fn reversed_in(batches: [Batch], trace: Str) -> Int {
   batches.sum(batch => reversed_by(batch.records, trace))
+}
+
+// The cents that one reversal takes from it.
+spec fn share(reversal: Reversal, trace: Str) -> Int {
+  if restore_zero_spec(reversal.trace) == trace { reversal.amount.units } else { 0 }
 }
 
 pub spec fn is_carried_out_in(batches: [Batch], id: Str) -> Bool {
@@ -79,6 +80,7 @@ pub fn Ledger.add(edit self, reversal: Reversal) {
   @reversals[reversal.request] = reversal
 
   // Earlier releases saved trace numbers without their lost zero, and that money is still gone.
+  // `restore_zero` makes this test too, but always returns a copy, which most records don't need.
   if has_lost_zero(reversal.trace) {
     @cents_by_trace.get_or_insert(restore_zero(reversal.trace), 0) += reversal.amount.units
   } else {

@@ -6,22 +6,22 @@ import ./entries {
 pub type Match = missing | one(Original) | several
 
 // Where a trace number occurs among the originals.
-type Place = at(Size) | repeated
+type Position = at(Size) | repeated
 
 pub type Originals {
   pub readonly all: List<Original>,
   pub readonly needed_zero: Bool,  // If a trace number did, the accounts may have lost zeros too.
-  places: Map<Text, Place>,
+  positions: Map<Text, Position>,
 }
-  claim every trace: Text { is_place(@places.get(trace), @all, trace) }
+  claim every trace: Text { is_position(@positions.get(trace), @all, trace) }
   claim every original in @all { not has_lost_zero_spec(original.trace) }
 
 pub spec fn occurrences(originals: [Original], trace: Str) -> Int {
   originals.count(original => original.trace == trace)
 }
 
-spec fn is_place(place: Place?, originals: [Original], trace: Str) -> Bool {
-  match place {
+spec fn is_position(position: Position?, originals: [Original], trace: Str) -> Bool {
+  match position {
     none => occurrences(originals, trace) == 0
     some(:at(index)) => occurrences(originals, trace) == 1
       and index < originals.size
@@ -43,9 +43,9 @@ pub fn Originals.new(take all: List<Original>) -> Originals {
   claim are_restored(result.all, old all)
   claim result.needed_zero == (old all).any(original => has_lost_zero_spec(original.trace))
 
-  var places = Map<Text, Place>(), needed_zero = false
+  var positions = Map<Text, Position>(), needed_zero = false
   for index, edit original in all {
-    invariant every trace: Text { is_place(places.get(trace), all[..index], trace) }
+    invariant every trace: Text { is_position(positions.get(trace), all[..index], trace) }
     invariant are_restored(all[..index], (old all)[..index]) and all[index..] == (old all)[index..]
 
     if has_lost_zero(original.trace) {
@@ -54,10 +54,10 @@ pub fn Originals.new(take all: List<Original>) -> Originals {
       needed_zero = true
     }
 
-    places[original.trace] = if places.has(original.trace) { :repeated } else { :at(index) }
+    positions[original.trace] = if positions.has(original.trace) { :repeated } else { :at(index) }
   }
 
-  Originals { all, needed_zero, places }
+  Originals { all, needed_zero, positions }
 }
 
 pub fn Originals.find(self, trace: Trace) -> Match {
@@ -71,8 +71,13 @@ pub fn Originals.find(self, trace: Trace) -> Match {
   }
 
   // The test spares most trace numbers a copy.
-  place = if has_lost_zero(trace) { @places.get(restore_zero(trace)) } else { @places.get(trace) }
-  match place {
+  position = if has_lost_zero(trace) {
+    @positions.get(restore_zero(trace))
+  } else {
+    @positions.get(trace)
+  }
+
+  match position {
     none => :missing
     some(:at(index)) => :one(@all[index])
     some(:repeated) => :several
