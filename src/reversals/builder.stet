@@ -23,6 +23,17 @@ pub fn build(
   claim if are_ordinary(originals.all, requests.size) { succeeds }
   claim if succeeds { result.batch.date == window.batch_date }
 
+  // This is the whole rule. Each row gets one answer, in order, which depends only on what was
+  // carried out before it.
+  claim if succeeds {
+    are_answered_in_turn(
+      requests, result.batch.records, result.rejections, originals.all, window, earlier, delivery,
+    )
+  }
+
+  // The remaining claims follow from that one. They stay because each rules out a harm without
+  // `are_answered_in_turn`, and so could catch a slip in it.
+  //
   // Each record was asked for, and mirrors exactly one original that's in its window.
   claim if succeeds {
     are_asked_for(result.batch.records, requests, originals.all, window)
@@ -36,37 +47,18 @@ pub fn build(
   // No request is carried out twice.
   claim if succeeds { are_new(result.batch.records, earlier) }
 
-  // No request is lost, and none is rejected without cause.
-  claim if succeeds {
-    result.batch.records.size + result.rejections.size == requests.size
-  }
-
-  claim if succeeds {
-    are_answered(requests, result.batch.records, result.rejections, originals.all, window)
-  }
-
-  claim if succeeds {
-    every rejection in result.rejections { requests.has(rejection.request) }
-  }
-
-  claim if succeeds {
-    are_justified(result.rejections, result.batch.records, originals.all, window, earlier, delivery)
-  }
-
-  // Each row gets one answer, in order, which depends only on what was carried out before it.
-  claim if succeeds {
-    are_answered_in_turn(
-      requests, result.batch.records, result.rejections, originals.all, window, earlier, delivery,
-    )
-  }
-
-  // However a row is repeated, the copies that aren't carried out are all in the report.
+  // No request is lost, however its row is repeated.
   claim if succeeds {
     every id: Text {
       requests.count(request => request.id == id)
         == result.batch.records.count(record => record.request == id)
           + result.rejections.count(rejection => rejection.request.id == id)
     }
+  }
+
+  // No rejected request could be added to the finished batch.
+  claim if succeeds {
+    are_justified(result.rejections, result.batch.records, originals.all, window, earlier, delivery)
   }
 
   var so_far = copy earlier, records = List<Reversal>(), rejections = List<Rejection>()
@@ -80,7 +72,6 @@ pub fn build(
     }
 
     invariant records.size + rejections.size == done
-    invariant are_answered(requests[..done], records, rejections, originals.all, window)
     invariant are_justified(rejections, records, originals.all, window, earlier, delivery)
     invariant are_answered_in_turn(
       requests[..done],
@@ -160,19 +151,6 @@ spec fn are_within_amounts(records: [Reversal], originals: [Original], earlier: 
   every original in originals {
     reversed_by(records, original.trace) == 0
       or total_reversed(original.trace, earlier, records) <= original.amount.units
-  }
-}
-
-spec fn are_answered(
-  requests: [Request],
-  records: [Reversal],
-  rejections: [Rejection],
-  originals: [Original],
-  window: Window,
-) -> Bool {
-  every request in requests {
-    (any record in records { carries_out(record, request, originals, window) })
-      or (any rejection in rejections { rejection.request == request })
   }
 }
 

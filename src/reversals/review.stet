@@ -141,10 +141,7 @@ pub fn review(
     }
   }
 
-  claim if result is :rejected(reason) {
-    reason.applies(request, originals.all, window, delivery, is_repeat, so_far)
-  }
-
+  // It gives the first reason that applies, and accepts the request only if none does.
   claim match result {
     :accepted(_) =>
       is_first_reason(none, request, originals.all, window, delivery, is_repeat, so_far)
