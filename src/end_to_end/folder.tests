@@ -124,3 +124,13 @@ test "a link that stays in the folder is ignored, even if it leads to nothing" w
     expect run_command(command("first")).stdout.starts_with("batch 0002: 0 reversed")
   })
 }
+
+test "a link that loops, goes out and back in, or treats a file as a folder stops the run"
+    with scenarios {
+  target: Path = each("latest", "../sent/0001", "latest.txt/x")
+  with_plain_files(() => {
+    _ = run_command(command("first"))
+    link("sent/latest", target)
+    expect stop_message(command("second")).contains("sent/latest: ")
+  })
+}

@@ -36,6 +36,21 @@ test "the newest batch is withdrawn by taking it out of the folder, and saying s
   })
 }
 
+test "several batches are withdrawn by writing the first one's number in latest.txt"
+    with scenarios {
+  with_plain_files(() => {
+    for requests in ["first", "second", "second"] { _ = run_command(command(requests)) }
+    for number in [2, 3] { remove_tree("sent/{name_of(number)}") }
+    for number in [2, 3] {
+      _ = stop_message(command("second") + " --withdrawn {number}")
+    }
+
+    write_file("sent/latest.txt", "0002\n")
+    expect run_command(command("second") + " --withdrawn 2").stdout
+      == "batch 0002: 1 reversed, 1 rejected, debits 0.00, credits 40.00\n"
+  })
+}
+
 test "a batch with a mistyped date can be withdrawn, and its date then doesn't count"
     with scenarios {
   with_plain_files(() => {
