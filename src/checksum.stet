@@ -35,6 +35,8 @@ pub fn Chain.add(edit self, text: Str, saved_text: Text?) -> Checksum {
 
   saved = saved_text else fail Problem.missing
   @hash.add(text)
+
+  // allow(slow-guard): it only reads the 64 digits.
   checksum: Checksum = codec.hex(@hash.digest())
   if saved != file_text(checksum) { fail Problem.wrong }
   checksum
