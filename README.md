@@ -149,7 +149,7 @@ Stet's compiler proves the rules below for every input, and won't make a release
 
 **A run uses what you gave it, and saves what it built.** It builds the batch from the files and options on the command line, and counts every numbered batch in the folder. It saves at most one batch, under the next number, and never dates it before the one that it follows. With `--ach`, a batch that has records goes into the same save as its bank file. `latest.txt` is only written after that save, and a run that succeeds has done both.
 
-**A run doesn't build on a folder that looks wrong.** It saves nothing while the folder's listing shows a batch out of place, or while `latest.txt` names a missing batch that it wasn't told was withdrawn. Nor does it save if the checksum in `latest.txt` differs from that batch's `checksum.txt`.
+**The folder is checked before every save.** A run saves nothing while the folder's listing shows a batch out of place, as NOTES.md defines that, or while `latest.txt` names a missing batch that it wasn't told was withdrawn. Nor does it save if the checksum in `latest.txt` differs from that batch's `checksum.txt`.
 
 The proofs about a run start from the options and the rows as they were parsed, and from what the disk returned. They end at the calls that write the files, and don't say that a run gets that far.
 
@@ -158,7 +158,7 @@ The control totals and the checksum of each earlier batch are checked as it's re
 
 ### Only tested
 - Reading the command line, the CSV files and `latest.txt` is only tested. That includes the default window, the two columns for `--ach`, and stopping at a line break in a cell, a misplaced amount, requests that are cut short or a calendar that lacks the year.
-- So is what a run writes: that a valid run saves its batch with the right text in each file, that the report lists every rejection, and the wording of what it prints. The warning about accounts is only tested where it depends on reading the originals, or on a save that fails.
+- So is what a run writes: that a valid run saves its batch with the right text in each file, that the report lists every rejection with any lost zero put back, and the wording of what it prints. The warning about accounts is only tested where it depends on reading the originals, or on a save that fails.
 - In a bank file, the names, the dates, the sender's fields, the fixed text and the order of the entries are only tested. So is that the file is refused only if something doesn't fit.
 - In the folder, finding and counting the batches and working out their checksums are only tested, so it's only tested that no other batch passes for the one that `latest.txt` names. The same goes for stopping at a missing checksum, a link or a `--withdrawn` that isn't allowed, and for going on after a withdrawal that failed.
 - Simulations test that a crash leaves a whole batch with its bank file or none, and a whole `latest.txt` that hasn't moved on to an unsaved batch. They also test that two runs on one machine take turns. Runs on different machines that share the folder may not.
